@@ -1,0 +1,64 @@
+// The wheel, which is turned by the weight of the water in its buckets.
+import ./space { Point, at_pixel, pixel, sine_times, turn }
+
+pub const bucket_count = 10
+pub const hub = at_pixel(600, 290)
+pub const radius = 150 * pixel
+
+// The ferry's rope runs out after this much turning in either direction.
+pub const most_turning = 13 * turn / 10
+
+// A torque of this size adds one step a tick to the speed.
+const inertia = 500_000
+
+// Each tick, the axle takes this fraction of the speed, and then a fixed amount as well. It's the
+// fixed amount that brings the wheel to a dead stop.
+const drag_divisor = 660
+const friction = 22
+
+// The turning is the net angle since the start, and the speed is in steps a tick. Both count
+// clockwise as positive.
+pub type Wheel { pub readonly turning: Int = 0, pub readonly speed: Int = 0 }
+  claim -most_turning <= @turning <= most_turning
+
+pub fn Wheel.new() -> Wheel {
+  claim result.turning == 0 and result.speed == 0
+
+  Wheel {}
+}
+
+// The middle of each bucket's mouth, clockwise from the one that starts just right of the top. The
+// buckets hang freely, so their mouths always face up.
+pub fn Wheel.mouths(self) -> List<Point> {
+  claim result.size == bucket_count
+
+  spacing = turn / bucket_count
+  List.filled_by(bucket_count, bucket => on_rim(@turning + bucket * spacing + spacing / 2))
+}
+
+fn on_rim(angle: Int) -> Point {
+  Point { x: hub.x + sine_times(radius, angle), y: hub.y - sine_times(radius, angle + turn / 4) }
+}
+
+// Runs for one tick, with the given number of drops in each bucket.
+pub fn Wheel.advance(edit self, loads: [Int]) {
+  require loads.size == bucket_count
+
+  var torque = 0
+  for bucket, mouth in @mouths() { torque += loads[bucket] * (mouth.x - hub.x) }
+  @speed = slowed(@speed + torque / inertia)
+
+  wanted = @turning + @speed
+  @turning = wanted.clamp(-most_turning, most_turning)
+
+  // When the rope runs out, it jerks the wheel back.
+  if @turning != wanted { @speed = -@speed / 3 }
+}
+
+fn slowed(speed: Int) -> Int {
+  // Friction never speeds the wheel up or turns it round, and always slows one that's moving.
+  claim if speed == 0 { result == 0 } else { result.abs() < speed.abs() and result * speed >= 0 }
+
+  dragged = speed - speed / drag_divisor
+  dragged - dragged.clamp(-friction, friction)
+}

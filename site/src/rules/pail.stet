@@ -1,0 +1,61 @@
+// A thrown pailful, and how its drops fly.
+import ./space { Point, at_pixel, pixel }
+
+pub const pailful = 60
+
+// Where the water leaves the pail.
+pub const hand = at_pixel(215, 215)
+
+// The middle of the spray gets to the place that it's aimed at this many ticks after the throw.
+pub const ticks_to_aim = 144
+
+// A drop falls this much faster with each tick.
+const gravity = 5000
+
+// The miller can aim at any pixel within these limits.
+pub const nearest_aim = 300
+pub const furthest_aim = 900
+pub const highest_aim = 80
+pub const lowest_aim = 480
+
+pub data Aim { x: Int, y: Int }
+  where nearest_aim <= x <= furthest_aim and highest_aim <= y <= lowest_aim
+
+// The closest that the miller can aim to the given pixel.
+pub fn Aim.toward(x: Int, y: Int) -> Aim {
+  Aim { x: x.clamp(nearest_aim, furthest_aim), y: y.clamp(highest_aim, lowest_aim) }
+}
+
+pub data Drop { at: Point, velocity: Point }
+
+// The same drop, one tick later.
+pub fn Drop.flown(self) -> Drop {
+  velocity = Point { x: @velocity.x, y: @velocity.y + gravity }
+  Drop { at: @at.plus(velocity), velocity }
+}
+
+// The drop at the middle of the spray, as it leaves the pail.
+pub fn Aim.middle_drop(self) -> Drop {
+  gap = at_pixel(@x, @y).minus(hand)
+  lift = gravity * (ticks_to_aim + 1) / 2
+  Drop { at: hand, velocity: Point { x: gap.x / ticks_to_aim, y: gap.y / ticks_to_aim - lift } }
+}
+
+// The drops fan out in a sunflower's pattern, which looks scattered but is the same for every
+// throw.
+const scatter = List.filled_by(pailful, number => {
+  angle = F64(number) * 2.399963
+  distance = ((F64(number) + 0.5) / F64(pailful)).sqrt() * F64(pixel) / F64(ticks_to_aim)
+  (across, down) = (angle.cos() * distance * 34.0, angle.sin() * distance * 40.0)
+  Point { x: across.to_int_clamped(), y: down.to_int_clamped() }
+})
+
+pub fn Aim.spray(self) -> List<Drop> {
+  claim result.size == pailful
+
+  middle = @middle_drop()
+  List.filled_by(pailful, number => Drop {
+    at: hand,
+    velocity: middle.velocity.plus(scatter[number]),
+  })
+}

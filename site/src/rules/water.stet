@@ -1,0 +1,109 @@
+// All the water that there is. Each drop is in flight, in a bucket or in the pond.
+import ./pail { Aim, Drop, pailful }
+import ./space { Point, pixel }
+import ./wheel { bucket_count }
+
+pub const drop_count = 300
+pub const pond_surface = 560 * pixel
+
+pub const bucket_capacity = 40
+pub const bucket_width = 54 * pixel
+pub const bucket_depth = 40 * pixel
+
+// Each tick, a bucket's pressure grows by the number of drops in it and by the base, so a full one
+// leaks faster. A drop falls out whenever the pressure reaches the threshold.
+pub table Leak | label: Str      | base: Int | threshold: Int {
+  slow         | "Slow leaks"    | 16        | 1440
+  brisk        | "Brisk leaks"   | 10        | 800
+  gushing      | "Gushing leaks" | 8         | 480
+}
+
+pub data Bucket { drops: Int = 0, pressure: Int = 0 }
+
+pub type Water {
+  pub readonly flight: List<Drop>,
+  pub readonly buckets: List<Bucket>,
+  pub readonly pond: Int,
+}
+  claim @flight.size + @buckets.sum(bucket => bucket.drops) + @pond == drop_count
+  claim @pond >= 0 and @buckets.size == bucket_count
+  claim every bucket in @buckets { 0 <= bucket.drops <= bucket_capacity }
+
+pub fn Water.new() -> Water {
+  claim result.pond == drop_count
+
+  Water { flight: [], buckets: List.filled(bucket_count, Bucket {}), pond: drop_count }
+}
+
+pub fn Water.loads(self) -> List<Int> { @buckets.map(bucket => bucket.drops) }
+pub fn Water.in_buckets(self) -> Int { @buckets.sum(bucket => bucket.drops) }
+pub fn Water.is_settled(self) -> Bool { @pond == drop_count }
+
+// Dips a pailful out of the pond, and throws it.
+pub fn Water.throw(edit self, aim: Aim) {
+  require @pond >= pailful
+  claim @pond == old @pond - pailful and @flight.size == old @flight.size + pailful
+
+  @flight.append(aim.spray())
+  @pond -= pailful
+}
+
+// Runs for one tick, in which the buckets' mouths have moved from `before` to `after`.
+pub fn Water.advance(edit self, leak: Leak, before: [Point], after: [Point]) {
+  require before.size == bucket_count and after.size == bucket_count
+  claim @pond >= old @pond
+
+  @fly(before, after)
+  for number in 0..bucket_count {
+    hole = after[number].plus(Point { y: bucket_depth })
+    @seep(number, leak, Drop { at: hole, velocity: after[number].minus(before[number]) })
+  }
+}
+
+fn Water.fly(edit self, before: [Point], after: [Point]) {
+  require before.size == bucket_count and after.size == bucket_count
+  claim @pond >= old @pond
+
+  airborne = replace(edit @flight, [])
+  for done, drop in airborne {
+    invariant @flight.size + @buckets.sum(bucket => bucket.drops) + @pond
+      == drop_count - (airborne.size - done)
+
+    flown = drop.flown()
+    entered = mouth_entered(drop.at, flown.at, before, after)
+    if entered is some(number) and @buckets[number].drops < bucket_capacity {
+      @buckets[number].drops += 1
+    } else if flown.at.y >= pond_surface {
+      @pond += 1
+    } else {
+      @flight.push(flown)
+    }
+  }
+}
+
+// The bucket whose mouth a drop has gone down through, in moving from one place to the other. Both
+// are moving, so this compares them before and after the tick, and neither is too fast to be
+// caught.
+fn mouth_entered(from: Point, to: Point, before: [Point], after: [Point]) -> Int? {
+  require before.size == bucket_count and after.size == bucket_count
+
+  for number, mouth in after {
+    is_over = (to.x - mouth.x).abs() <= bucket_width / 2
+    if is_over and from.y < before[number].y and to.y >= mouth.y { return number }
+  }
+
+  none
+}
+
+fn Water.seep(edit self, number: Int, leak: Leak, drip: Drop) {
+  require 0 <= number < bucket_count
+  claim @pond == old @pond
+
+  edit bucket = @buckets[number]
+  if bucket.drops == 0 { return }
+  bucket.pressure += bucket.drops + leak.base
+  if bucket.pressure < leak.threshold { return }
+  bucket.pressure -= leak.threshold
+  bucket.drops -= 1
+  @flight.push(drip)
+}

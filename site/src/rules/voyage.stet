@@ -1,0 +1,77 @@
+// One try at a route: the wheel, the water, the pails that are left, and the calls made so far.
+import ./ferry { Landing }
+import ./pail { Aim, pailful }
+import ./space { meter, ticks_a_second }
+import ./water { Leak, Water }
+import ./wheel { Wheel }
+
+pub const pail_count = 3
+
+// A voyage is stranded once the pails are gone and nothing will ever move again.
+pub type Stage = waiting | under_way | finished | stranded
+
+pub type Voyage {
+  pub readonly route: List<Landing>,
+  pub readonly leak: Leak,
+  pub readonly wheel: Wheel,
+  pub readonly water: Water,
+  pub readonly pails_left: Int = pail_count,
+  pub readonly calls: Int = 0,
+  pub readonly tick: Int = 0,
+}
+  claim 0 <= @calls <= @route.size and 0 <= @pails_left <= pail_count
+  // There's always enough in the pond to fill the pails that are left.
+  claim @water.pond >= @pails_left * pailful
+
+pub fn Voyage.new(take route: List<Landing>, leak: Leak) -> Voyage {
+  claim result.calls == 0 and result.pails_left == 3 and result.ferry() == 0
+
+  Voyage { route, leak, wheel: Wheel(), water: Water() }
+}
+
+pub fn Voyage.ferry(self) -> Int { ferry.position(@wheel) }
+pub fn Voyage.next_landing(self) -> Landing? { @route.get(@calls) }
+pub fn Voyage.pails_thrown(self) -> Int { pail_count - @pails_left }
+pub fn Voyage.is_finished(self) -> Bool { @calls == @route.size }
+pub fn Voyage.is_still(self) -> Bool { @wheel.speed == 0 and @water.is_settled() }
+pub fn Voyage.can_throw(self) -> Bool { @pails_left > 0 and not @is_finished() }
+
+pub fn Voyage.stage(self) -> Stage {
+  if @is_finished() { return :finished }
+  if not @is_still() { return :under_way }
+  if @pails_left > 0 { :waiting } else { :stranded }
+}
+
+// Returns false if there's no pail to throw, or no need for one.
+pub fn Voyage.throw(edit self, aim: Aim) -> Bool {
+  claim result == (old @pails_left > 0 and old @calls < @route.size)
+  claim if result { @pails_left == old @pails_left - 1 } else { identical(self, old self) }
+
+  // A throw moves nothing but water.
+  claim identical(self, Voyage { ..old self, water: @water, pails_left: @pails_left })
+
+  if not @can_throw() { return false }
+  @water.throw(aim)
+  @pails_left -= 1
+  true
+}
+
+// A call counts just when the ferry is within a meter of the next landing on the route, and is
+// going no faster than 0.6 meters a second.
+spec fn is_call(before: Voyage, after: Voyage) -> Bool {
+  landing = before.route.get(before.calls) else return false
+  is_beside = (after.ferry() - landing.meters * meter).abs() <= meter
+  is_beside and (after.ferry() - before.ferry()).abs() * ticks_a_second * 10 <= 6 * meter
+}
+
+// Runs for one tick.
+pub fn Voyage.advance(edit self) {
+  claim @calls == old @calls + (if is_call(old self, self) { 1 } else { 0 })
+  claim @route == old @route and @pails_left == old @pails_left
+
+  (from, mouths) = (@ferry(), @wheel.mouths())
+  @wheel.advance(@water.loads())
+  @water.advance(@leak, mouths, @wheel.mouths())
+  if @next_landing() is some(landing) and landing.is_called_at(from, @ferry()) { @calls += 1 }
+  @tick += 1
+}

@@ -7,7 +7,7 @@ pub const meter = 40 * pixel
 pub const ticks_a_second = 120
 
 pub const scene_width = 1200
-pub const scene_height = 720
+pub const scene_height = 760
 
 // A place in the scene, or a move that's made in one tick. Here y points down.
 pub data Point { x: Int = 0, y: Int = 0 }

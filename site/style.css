@@ -12,4 +12,3 @@
 
 body { background: var(--night); }
 
-.stage svg { display: block; width: 100%; }

@@ -1,16 +1,21 @@
 // The whole picture, from back to front.
 import ../rules/ferry { Landing }
+import ../rules/pail { Aim }
 import ../rules/voyage { Voyage }
 import ./backdrop { Backdrop }
 import ./crossing { Ferry, Jetty, Rope }
+import ./throwing { Arc, Miller, Spray }
 import ./waterwheel { Waterwheel }
 
-pub view Scene(voyage: Voyage) {
+pub view Scene(voyage: Voyage, aim: Aim?) {
   <Backdrop/>
   for landing in Landing.all {
     <Jetty landing={landing} is_next={voyage.next_landing() == landing}/>
   }
   <Rope position={voyage.ferry()}/>
   <Waterwheel wheel={voyage.wheel} loads={voyage.water.loads()}/>
+  <Miller pails_left={voyage.pails_left} is_aiming={aim is not none}/>
+  <Spray drops={voyage.water.flight}/>
+  if aim is some(target) { <Arc aim={target}/> }
   <Ferry position={voyage.ferry()} passengers={voyage.calls}/>
 }

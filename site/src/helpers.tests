@@ -1,0 +1,29 @@
+// Steps and readings that the page tests share.
+import test_tabs { BrowserTab, css, open_tab, role }
+
+pub fn open_game() -> BrowserTab {
+  tab = open_tab("/")
+  tab.set_frame_rate(10)
+  tab
+}
+
+// Moves the pointer to a place that's given in the picture's own units.
+pub fn point_at(tab: BrowserTab, x: Int, y: Int) {
+  tab.point_at(role(:img, "The millpond"), F64(x), F64(y))
+}
+
+pub fn throw_at(tab: BrowserTab, x: Int, y: Int) {
+  point_at(tab, x, y)
+  tab.pointer_down()
+  tab.pointer_up()
+}
+
+// The numbers in an attribute such as a transform or a path.
+pub fn numbers_in(tab: BrowserTab, selector: Str, name: Str) -> List<F64> {
+  text = tab.attribute(css(selector), name) else panic("{selector} has no {name}")
+  spaced = text.replace("(", " ").replace(")", " ").replace(",", " ")
+  spaced.words().list().filter_map(word => word.to_float())
+}
+
+pub fn ferry_x(tab: BrowserTab) -> F64 { numbers_in(tab, ".ferry", "transform")[0] }
+pub fn drops_drawn(tab: BrowserTab) -> Int { numbers_in(tab, ".spray", "d").size / 4 }

@@ -1,0 +1,61 @@
+// The picture as something to play on: it turns presses and drags into aims and throws.
+import ./game
+import ./rules/pail { Aim }
+import ./rules/space { scene_height, scene_width }
+import ./scene/scene { Scene }
+
+// Nothing is thrown from below this line, so a click on a landing or the ferry doesn't waste a
+// pail.
+const shoreline = 500
+
+// The aim that the pointer stands for, or none if it's over the pond or off the picture.
+fn aim_under(event: PointerEvent) -> Aim? {
+  scale = F64(scene_width) / event.width
+  (x, y) = (try (event.x * scale).round().to_int(), try (event.y * scale).round().to_int())
+  if 0 <= x <= scene_width and 0 <= y <= shoreline { Aim.toward(x, y) } else { none }
+}
+
+fn is_holding_pail(event: PointerEvent) -> Bool {
+  game.hold is :by_pointer(id, _) and id == event.id
+}
+
+fn press(event: PointerEvent) {
+  if event.button != 0 or game.hold is :by_pointer(_, _) { return }
+  game.point_at(aim_under(event) else return)
+  game.raise_pail(:by_pointer(event.id, false))
+}
+
+fn move(event: PointerEvent) {
+  target = aim_under(event)
+  if is_holding_pail(event) {
+    game.raise_pail(:by_pointer(event.id, target is none))
+  } else if game.is_holding {
+    return
+  }
+
+  game.point_at(target else return)
+}
+
+fn release(event: PointerEvent) {
+  if not is_holding_pail(event) { return }
+  game.lower_pail()
+  game.point_at(aim_under(event) else return)
+  game.throw()
+}
+
+pub view Stage() {
+  <div class="stage" class.ready={game.voyage.can_throw()}>
+    <svg
+      id="pond-picture"
+      viewBox="0 0 {scene_width} {scene_height}"
+      role="img"
+      aria-label="The millpond"
+      on.pointerdown={press(event)}
+      on.pointermove={move(event)}
+      on.pointerup={release(event)}
+      on.pointercancel={if is_holding_pail(event) { game.lower_pail() }}
+    >
+      <Scene voyage={game.voyage} aim={if game.is_aiming { game.aim } else { none }}/>
+    </svg>
+  </div>
+}

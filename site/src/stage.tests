@@ -1,0 +1,66 @@
+import test_tabs { css, wait }
+import ./helpers { drops_drawn, ferry_x, numbers_in, open_game, point_at, throw_at }
+
+with test_tabs
+
+test "the target follows the pointer, and the arc goes through it" {
+  tab = open_game()
+  point_at(tab, 650, 150)
+  expect numbers_in(tab, ".target", "transform") == [650.0, 150.0]
+  dots = numbers_in(tab, ".arc", "d").chunks(3)
+  expect dots.any(dot => (dot[0] - 650.0).hypot(dot[1] - 150.0) < 6.0)
+}
+
+test "a click throws one pailful, which turns the wheel and winds the ferry with it" {
+  (x, way) = each((650, 1.0), (540, -1.0))
+  tab = open_game()
+  throw_at(tab, x, 150)
+  expect drops_drawn(tab) == 60 and tab.count(css(".pail")) == 2
+  wait(4s)
+  expect tab.count(css(".load")) > 0
+  degrees = numbers_in(tab, ".wheel", "transform")[2]
+  expect degrees * way > 90.0
+
+  // A turn is ten meters, which is 400 of the picture's units.
+  expect ferry_x(tab).is_near(600.0 + degrees / 360.0 * 400.0, 0.06)
+}
+
+test "time stands still while the pail is held" {
+  tab = open_game()
+  throw_at(tab, 650, 150)
+  wait(3s)
+  expect tab.count(css(".arc")) == 0
+  tab.pointer_down()
+  held_at = ferry_x(tab)
+  wait(2s)
+  expect ferry_x(tab) == held_at and tab.count(css(".arc")) == 1
+  tab.pointer_up()
+  wait(500ms)
+  expect ferry_x(tab) != held_at and tab.count(css(".pail")) == 1
+}
+
+test "a click on a landing throws nothing" {
+  tab = open_game()
+  throw_at(tab, 880, 525)
+  expect drops_drawn(tab) == 0 and tab.count(css(".pail")) == 3
+}
+
+test "letting go over the pond or off the picture puts the pail down" {
+  (x, y) = each((600, 650), (600, -10))
+  tab = open_game()
+  point_at(tab, 650, 150)
+  tab.pointer_down()
+  point_at(tab, x, y)
+  expect tab.count(css(".arc")) == 0
+  tab.pointer_up()
+  expect drops_drawn(tab) == 0 and tab.count(css(".arc")) == 1
+}
+
+test "there's no fourth pail, and pressing for one doesn't stop the clock" {
+  tab = open_game()
+  for _ in 0..4 { throw_at(tab, 310, 450) }
+  expect drops_drawn(tab) == 180
+  tab.pointer_down()
+  wait(3s)
+  expect drops_drawn(tab) == 0
+}

@@ -1,16 +1,18 @@
 // The game that's being played, and the clock that runs it.
+import ./rules/levels { levels }
+import ./rules/logbook { Logbook }
 import ./rules/pail { Aim }
 import ./rules/space { ticks_a_second }
-import ./rules/voyage { Voyage }
 
 // Time stands still while the pail is held, so that there's no hurry over aiming at a moving wheel.
 // A pointer is astray if it has been dragged to where letting go won't throw.
 pub type Hold = lowered | by_pointer(id: Int, is_astray: Bool)
 
-pub var voyage = Voyage([:chapel], :slow)
+pub var log = Logbook(levels[0].voyage())
 pub var aim = Aim { x: 540, y: 130 }
 pub var hold = Hold.lowered
 
+pub live voyage = @log.voyage
 pub live is_holding = @hold != :lowered
 
 // Whether the arc is shown, which is whenever it stays true for long enough to read.
@@ -29,7 +31,7 @@ pub fn lower_pail() { @hold = :lowered }
 
 pub fn throw() {
   lower_pail()
-  _ = @voyage.throw(@aim)
+  @log.throw(@aim)
 }
 
 // A button that's let go in another window is never reported.
@@ -50,8 +52,8 @@ task run_the_wheel {
     // A hidden tab gets no frames, so a long gap counts as a short one.
     ticks_due += min(now - last_frame, 100.0) / 1000.0 * F64(ticks_a_second)
     last_frame = now
-    while ticks_due >= 1.0 and not @voyage.is_still() {
-      @voyage.advance()
+    while ticks_due >= 1.0 and not @log.voyage.is_still() {
+      @log.advance()
       ticks_due -= 1.0
     }
   }

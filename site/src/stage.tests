@@ -64,3 +64,25 @@ test "there's no fourth pail, and pressing for one doesn't stop the clock" {
   wait(3s)
   expect drops_drawn(tab) == 0
 }
+
+test "the ferry goes where the line on the water said that it would" {
+  tab = open_game()
+  point_at(tab, 540, 130)
+  expect tab.count(css(".forecast .call")) == 0
+  course = numbers_in(tab, ".course", "d").chunks(2).list()
+  expect course[0] == [600.0, 612.0] and course[100][1] == 748.0
+  throw_at(tab, 540, 130)
+
+  // The line has ten points for each second.
+  for second in 1..=10 {
+    wait(1s)
+    expect ferry_x(tab) == course[second * 10][0]
+  }
+}
+
+test "a call that's coming is marked in its landing's lane" {
+  tab = open_game()
+  point_at(tab, 640, 160)
+  expect tab.texts(css(".forecast .call")) == ["1"]
+  expect 840.0 <= numbers_in(tab, ".forecast .call", "transform")[0] <= 920.0
+}

@@ -1,8 +1,10 @@
 // The whole picture, from back to front.
 import ../rules/ferry { Landing }
+import ../rules/logbook { forecast }
 import ../rules/pail { Aim }
 import ../rules/voyage { Voyage }
 import ./backdrop { Backdrop }
+import ./course { Course }
 import ./crossing { Ferry, Jetty, Rope }
 import ./throwing { Arc, Miller, Spray }
 import ./waterwheel { Waterwheel }
@@ -16,6 +18,9 @@ pub view Scene(voyage: Voyage, aim: Aim?) {
   <Waterwheel wheel={voyage.wheel} loads={voyage.water.loads()}/>
   <Miller pails_left={voyage.pails_left} is_aiming={aim is not none}/>
   <Spray drops={voyage.water.flight}/>
-  if aim is some(target) { <Arc aim={target}/> }
+  if aim is some(target) {
+    <Arc aim={target}/>
+    <Course future={forecast(voyage, target)}/>
+  }
   <Ferry position={voyage.ferry()} passengers={voyage.calls}/>
 }

@@ -1,14 +1,16 @@
 @import "stet/look";
 
-@palette { color: #ffc466 }
+@palette { color: #ffc466; gray: cool }
 
 :root {
   --font-heading: "Iowan Old Style", "Palatino Linotype", Palatino, Georgia, serif;
   --radius: 10px;
   --night: #141a30;
+  --panel: #1f2745;
+  --mist: #aab4d4;
   --lantern: #ffc466;
   --water: #7fe0f5;
+  --mint: #8fe0b8;
 }
 
 body { background: var(--night); }
-

@@ -8,10 +8,12 @@ import ./rules/space { ticks_a_second }
 // A pointer is astray if it has been dragged to where letting go won't throw.
 pub type Hold = lowered | by_pointer(id: Int, is_astray: Bool)
 
+pub var level_number = 0
 pub var log = Logbook(levels[0].voyage())
 pub var aim = Aim { x: 540, y: 130 }
 pub var hold = Hold.lowered
 
+pub live level = levels[@level_number]
 pub live voyage = @log.voyage
 pub live is_holding = @hold != :lowered
 

@@ -27,3 +27,5 @@ pub fn numbers_in(tab: BrowserTab, selector: Str, name: Str) -> List<F64> {
 
 pub fn ferry_x(tab: BrowserTab) -> F64 { numbers_in(tab, ".ferry", "transform")[0] }
 pub fn drops_drawn(tab: BrowserTab) -> Int { numbers_in(tab, ".spray", "d").size / 4 }
+
+pub fn text_of(tab: BrowserTab, selector: Str) -> Text { tab.texts(css(selector)).join(" | ") }

@@ -1,0 +1,51 @@
+import test_tabs { BrowserTab, css, wait }
+import ./helpers { drops_drawn, ferry_x, numbers_in, open_game, text_of, throw_at }
+
+with test_tabs
+
+fn first_number(tab: BrowserTab, selector: Str) -> F64 {
+  text_of(tab, selector).cut(' ').0.to_float() else panic("{selector} doesn't begin with a number")
+}
+
+test "the instruments start at rest, with every drop in the pond" {
+  tab = open_game()
+  expect text_of(tab, "dd") == "3 left | 0.0 m/s | 0.00 turns | mid-pond"
+  expect text_of(tab, ".drops li") == "0 in flight | 0 in buckets | 300 in the pond"
+}
+
+test "the drops that are shown always add up to 300, and those in flight are the ones drawn" {
+  tab = open_game()
+  throw_at(tab, 640, 160)
+  expect text_of(tab, ".drops li") == "60 in flight | 0 in buckets | 240 in the pond"
+  for _ in 0..8 {
+    wait(700ms)
+    counts = ["flight", "buckets", "pond"].map(place => first_number(tab, "li.{place}"))
+    expect counts.sum() == 300.0 and counts[0] == F64(drops_drawn(tab))
+  }
+
+  expect first_number(tab, "li.buckets") > 0.0
+}
+
+test "the instruments agree with the picture" {
+  tab = open_game()
+  throw_at(tab, 540, 130)
+  wait(3900ms)
+  before = ferry_x(tab)
+  wait(100ms)
+  expect text_of(tab, "#pails") == "2 left" and tab.count(css("#speed.slow")) == 0
+  expect first_number(tab, "#speed").is_near((before - ferry_x(tab)) / 40.0 * 10.0, 0.1)
+  expect text_of(tab, "#place") == "{((600.0 - ferry_x(tab)) / 40.0).to_fixed(1)} m west"
+  degrees = numbers_in(tab, ".wheel", "transform")[2]
+  expect text_of(tab, "#turns") == "{(-degrees / 360.0).to_fixed(2)} turns ↺"
+}
+
+test "a call is ticked off, announced, and puts a passenger aboard" {
+  tab = open_game()
+  expect text_of(tab, ".route [aria-current] .name") == "Chapel Stairs"
+  throw_at(tab, 640, 160)
+  wait(3s)
+  expect tab.count(css(".route .done")) == 0 and tab.count(css(".passenger")) == 0
+  wait(3s)
+  expect text_of(tab, ".route .done .name") == "Chapel Stairs" and tab.count(css(".passenger")) == 1
+  expect text_of(tab, "#commentary") == "Called at Chapel Stairs. That's the whole route."
+}

@@ -1,0 +1,51 @@
+// What the page says about a voyage.
+import ./rules/ferry { Landing }
+import ./rules/logbook { Logbook, News }
+import ./rules/space { meter, ticks_a_second, turn }
+import ./rules/voyage { Voyage }
+
+fn tenths(amount: Int, unit: Int) -> Text { (F64(amount.abs()) / F64(unit)).to_fixed(1) }
+
+pub fn place_of(ferry: Int) -> Text {
+  if ferry == 0 { return "mid-pond" }
+  "{tenths(ferry, meter)} m {if ferry > 0 { "east" } else { "west" }}"
+}
+
+pub fn turns_of(turning: Int) -> Text {
+  way = if turning > 0 { " ↻" } else if turning < 0 { " ↺" } else { "" }
+  "{(F64(turning.abs()) / F64(turn)).to_fixed(2)} turns{way}"
+}
+
+pub fn speed_of(speed: Int) -> Text { "{tenths(speed * ticks_a_second, meter)} m/s" }
+
+// A miss is never shown as 0.0 m.
+fn gap_of(gap: Int) -> Text { "{tenths(max(gap, meter / 10), meter)} m" }
+
+fn report(news: News) -> Text {
+  match news {
+    :nothing => ""
+    :called(landing) => "Called at {landing.title}."
+    :too_fast(landing) => "Too fast past {landing.title}."
+    :fell_short(landing, gap) => "Stopped {gap_of(gap)} short of {landing.title}."
+    :overshot(landing, gap) => "Stopped {gap_of(gap)} beyond {landing.title}."
+  }
+}
+
+fn advice(voyage: Voyage) -> Text {
+  next = voyage.next_landing() else return "That's the whole route."
+  match voyage.stage() {
+    :waiting if voyage.pails_thrown() == 0 =>
+      "Aim until the line on the water bends inside the lit lane, then throw."
+    :waiting => "The wheel is at rest. Throw again for {next.title}."
+    :stranded => "The pails are gone, and the wheel has stopped."
+    _ if voyage.pails_left > 0 => "Next is {next.title}. Press and hold to stop time and aim."
+    _ => "Next is {next.title}. It's up to the wheel now."
+  }
+}
+
+pub fn commentary(log: Logbook) -> Text { "{report(log.news)} {advice(log.voyage)}".trim() }
+
+// Which way the wheel has to turn to get to this stop from the one before.
+pub fn is_clockwise_to(route: [Landing], stop: Int) -> Bool {
+  route[stop].meters > (if stop == 0 { 0 } else { route[stop - 1].meters })
+}

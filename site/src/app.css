@@ -1,6 +1,6 @@
 /* The picture is as large as it can be with the whole game still in the window. */
 main {
-  --picture-width: max(30rem, (100dvh - 9.5rem) * 1200 / 760);
+  --picture-width: max(30rem, (100dvh - 10.5rem) * 1200 / 760);
 
   display: grid;
   grid-template-columns: minmax(0, var(--picture-width)) 17.5rem;
@@ -21,7 +21,7 @@ aside { display: flex; flex-direction: column; gap: 0.6rem; }
 aside section { padding: 0.8rem 0.9rem; border-radius: 14px; background: var(--panel); }
 .brief { flex: 1; }
 .eyebrow { margin: 0; color: var(--mist); font-size: 0.72rem; letter-spacing: 0.07em; text-transform: uppercase; }
-h2 { margin: 0.1rem 0 0.2rem; font-size: 1.4rem; }
+h2 { margin: 0.1rem 0 0.2rem; font: 600 1.45rem var(--font-heading); }
 .story { margin: 0 0 0.6rem; color: var(--mist); font-size: 0.85rem; line-height: 1.35; }
 .readings { display: grid; gap: 0.7rem; }
 

@@ -1,3 +1,4 @@
+import ./controls { Controls }
 import ./game
 import ./panel { Instruments, Route }
 import ./stage { Stage }
@@ -8,7 +9,8 @@ view Page() {
     <header><h1>"The " <em>"Undecided"</em> " Waterwheel"</h1></header>
     <section class="play" aria-label="Game">
       <Stage/>
-      <p id="commentary" role="status">{words.commentary(game.log)}</p>
+      <p id="commentary" role="status">{words.commentary(game.log, game.is_holding)}</p>
+      <Controls/>
     </section>
     <aside>
       <section class="brief">

@@ -1,26 +1,52 @@
 // The game that's being played, and the clock that runs it.
+import extra/undo
 import ./rules/levels { levels }
 import ./rules/logbook { Logbook }
 import ./rules/pail { Aim }
 import ./rules/space { ticks_a_second }
 
-// Time stands still while the pail is held, so that there's no hurry over aiming at a moving wheel.
-// A pointer is astray if it has been dragged to where letting go won't throw.
-pub type Hold = lowered | by_pointer(id: Int, is_astray: Bool)
+const hurried_rate = 3.0
+
+// Time stands still unless the pail is lowered, so there's no rush to aim at a moving wheel. A
+// pointer is astray if it has been dragged to where letting go won't throw.
+pub type Hold = lowered | paused | by_pointer(id: Int, is_astray: Bool)
 
 pub var level_number = 0
 pub var log = Logbook(levels[0].voyage())
 pub var aim = Aim { x: 540, y: 130 }
 pub var hold = Hold.lowered
+pub var taken_back: Aim? = none
+pub var is_hurrying = false
+
+// The logbook as it was just before each throw.
+var history = undo.History<Logbook>.new()
 
 pub live level = levels[@level_number]
 pub live voyage = @log.voyage
 pub live is_holding = @hold != :lowered
+pub live has_thrown = @voyage.pails_thrown() > 0
+pub live has_next_level = @level_number + 1 < levels.size
+pub live can_pause = @voyage.can_throw() and not @voyage.is_still()
 
 // Whether the arc is shown, which is whenever it stays true for long enough to read.
 pub live is_aiming = @voyage.can_throw() and match @hold {
   :lowered => @voyage.is_still()
+  :paused => true
   :by_pointer(_, is_astray) => not is_astray
+}
+
+pub fn start(number: Int) {
+  @level_number = number
+  @log = Logbook(levels[number].voyage())
+  @history.clear()
+  @hold = :lowered
+  @taken_back = none
+}
+
+pub fn start_over() { start(@level_number) }
+
+pub fn start_next() {
+  if @has_next_level { start(@level_number + 1) }
 }
 
 pub fn point_at(target: Aim) { @aim = target }
@@ -31,16 +57,38 @@ pub fn raise_pail(how: Hold) {
 
 pub fn lower_pail() { @hold = :lowered }
 
+pub fn pause() {
+  if @can_pause { @hold = :paused }
+}
+
+pub fn toggle_pause() {
+  if @hold == :paused { lower_pail() } else { pause() }
+}
+
+pub fn toggle_hurry() { @is_hurrying = not @is_hurrying }
+
 pub fn throw() {
+  if not @voyage.can_throw() { return }
   lower_pail()
+  @taken_back = none
+  @history.record(@log)
   @log.throw(@aim)
 }
 
+// Goes back to the moment of the latest throw, and waits there.
+pub fn take_back() {
+  @aim = @log.throws.last()?.aim else return
+  @taken_back = @aim
+  @history.undo(edit @log)
+  lower_pail()
+  pause()
+}
+
 // A button that's let go in another window is never reported.
-task lower_pail_on_leaving {
+task let_go_on_leaving {
   loop {
     await Window.wait_for(["blur"])
-    lower_pail()
+    if @hold is :by_pointer(_, _) { lower_pail() }
   }
 }
 
@@ -52,7 +100,9 @@ task run_the_wheel {
     now = await Window.next_frame()
 
     // A hidden tab gets no frames, so a long gap counts as a short one.
-    ticks_due += min(now - last_frame, 100.0) / 1000.0 * F64(ticks_a_second)
+    seconds =
+      min(now - last_frame, 100.0) / 1000.0 * (if @is_hurrying { hurried_rate } else { 1.0 })
+    ticks_due += seconds * F64(ticks_a_second)
     last_frame = now
     while ticks_due >= 1.0 and not @log.voyage.is_still() {
       @log.advance()

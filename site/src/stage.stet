@@ -1,4 +1,5 @@
 // The picture as something to play on: it turns presses and drags into aims and throws.
+import ./ending { Ending }
 import ./game
 import ./rules/pail { Aim }
 import ./rules/space { scene_height, scene_width }
@@ -29,7 +30,7 @@ fn move(event: PointerEvent) {
   target = aim_under(event)
   if is_holding_pail(event) {
     game.raise_pail(:by_pointer(event.id, target is none))
-  } else if game.is_holding {
+  } else if game.hold is :by_pointer(_, _) {
     return
   }
 
@@ -55,7 +56,12 @@ pub view Stage() {
       on.pointerup={release(event)}
       on.pointercancel={if is_holding_pail(event) { game.lower_pail() }}
     >
-      <Scene voyage={game.voyage} aim={if game.is_aiming { game.aim } else { none }}/>
+      <Scene
+        voyage={game.voyage}
+        aim={if game.is_aiming { game.aim } else { none }}
+        taken_back={game.taken_back}
+      />
     </svg>
+    <Ending/>
   </div>
 }

@@ -31,19 +31,22 @@ fn report(news: News) -> Text {
   }
 }
 
-fn advice(voyage: Voyage) -> Text {
+fn advice(voyage: Voyage, is_holding: Bool) -> Text {
   next = voyage.next_landing() else return "That's the whole route."
   match voyage.stage() {
     :waiting if voyage.pails_thrown() == 0 =>
       "Aim until the line on the water bends inside the lit lane, then throw."
     :waiting => "The wheel is at rest. Throw again for {next.title}."
     :stranded => "The pails are gone, and the wheel has stopped."
+    _ if is_holding => "Time stands still while you aim for {next.title}."
     _ if voyage.pails_left > 0 => "Next is {next.title}. Press and hold to stop time and aim."
     _ => "Next is {next.title}. It's up to the wheel now."
   }
 }
 
-pub fn commentary(log: Logbook) -> Text { "{report(log.news)} {advice(log.voyage)}".trim() }
+pub fn commentary(log: Logbook, is_holding: Bool) -> Text {
+  "{report(log.news)} {advice(log.voyage, is_holding)}".trim()
+}
 
 // Which way the wheel has to turn to get to this stop from the one before.
 pub fn is_clockwise_to(route: [Landing], stop: Int) -> Bool {

@@ -13,6 +13,7 @@ const near_miss = 2 * meter
 
 // Where the ferry was at some time.
 pub data Fix { tick: Int, ferry: Int }
+pub data Throw { fix: Fix, aim: Aim }
 
 // The latest thing that has happened at the next landing. A gap is how far out of reach it was.
 pub type News =
@@ -25,7 +26,7 @@ pub type News =
 pub type Logbook {
   pub readonly voyage: Voyage,
   pub readonly track: List<Fix>,
-  pub readonly throws: List<Fix> = [],
+  pub readonly throws: List<Throw> = [],
   pub readonly calls: List<Fix> = [],
   pub readonly news: News = :nothing,
 }
@@ -37,7 +38,7 @@ fn fix_of(voyage: Voyage) -> Fix { Fix { tick: voyage.tick, ferry: voyage.ferry(
 
 pub fn Logbook.throw(edit self, aim: Aim) {
   if not @voyage.throw(aim) { return }
-  @throws.push(fix_of(@voyage))
+  @throws.push(Throw { fix: fix_of(@voyage), aim })
   @news = :nothing
 }
 

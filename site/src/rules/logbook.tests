@@ -25,7 +25,7 @@ test "the record has each throw and call, and ends with the last call" {
   log.throw(east)
   while not log.voyage.is_still() { log.advance() }
   log.throw(east)
-  expect log.throws == [Fix { tick: 0, ferry: 0 }]
+  expect log.throws == [Throw { fix: Fix { tick: 0, ferry: 0 }, aim: east }]
   expect log.calls.size == 2 and log.track.last() == log.calls[1]
   expect Landing.chapel.is_beside(log.calls[0].ferry)
     and Landing.orchard.is_beside(log.calls[1].ferry)

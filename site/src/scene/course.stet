@@ -15,7 +15,7 @@ pub view Course(future: Logbook) {
 
   <g class="forecast">
     for seconds in [0, 5, 10] {
-      <text class="time" x="62" y={top + depth * F64(seconds) / 10.0 + 4.0}>
+      <text class="time" x="72" y={top + depth * F64(seconds) / 10.0 + 4.0}>
         if seconds == 0 { "now" } else { "{seconds} s" }
       </text>
     }

@@ -6,10 +6,10 @@ import ../rules/voyage { Voyage }
 import ./backdrop { Backdrop }
 import ./course { Course }
 import ./crossing { Ferry, Jetty, Rope }
-import ./throwing { Arc, Miller, Spray }
+import ./throwing { Arc, Ghost, Miller, Spray }
 import ./waterwheel { Waterwheel }
 
-pub view Scene(voyage: Voyage, aim: Aim?) {
+pub view Scene(voyage: Voyage, aim: Aim?, taken_back: Aim?) {
   <Backdrop/>
   for landing in Landing.all {
     <Jetty landing={landing} is_next={voyage.next_landing() == landing}/>
@@ -18,6 +18,7 @@ pub view Scene(voyage: Voyage, aim: Aim?) {
   <Waterwheel wheel={voyage.wheel} loads={voyage.water.loads()}/>
   <Miller pails_left={voyage.pails_left} is_aiming={aim is not none}/>
   <Spray drops={voyage.water.flight}/>
+  if taken_back is some(earlier) { <Ghost aim={earlier}/> }
   if aim is some(target) {
     <Arc aim={target}/>
     <Course future={forecast(voyage, target)}/>

@@ -1,0 +1,24 @@
+// The buttons under the picture.
+import icons { Icon }
+import ./game
+
+pub view Controls() {
+  <div class="controls">
+    <button
+      disabled={not game.can_pause}
+      aria-pressed={game.hold == :paused}
+      on.click={game.toggle_pause()}
+    >
+      <Icon name={icons.pause}/>"Stop time"
+    </button>
+    <button aria-pressed={game.is_hurrying} on.click={game.toggle_hurry()}>
+      <Icon name={icons.fast_forward}/>"Hurry"
+    </button>
+    <button disabled={not game.has_thrown} on.click={game.take_back()}>
+      <Icon name={icons.undo_2}/>"Take back"
+    </button>
+    <button disabled={not game.has_thrown} on.click={game.start_over()}>
+      <Icon name={icons.skip_back}/>"Start over"
+    </button>
+  </div>
+}

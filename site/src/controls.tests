@@ -1,0 +1,56 @@
+import test_tabs { css, wait }
+import ./helpers { drops_drawn, ferry_x, numbers_in, open_game, point_at, text_of, throw_at }
+
+with test_tabs
+
+test "before the first throw there's nothing to stop, take back or start over" {
+  tab = open_game()
+  expect ["Stop time", "Take back", "Start over"].all(label => tab.is_disabled(label))
+}
+
+test "Stop time holds the wheel while the pointer aims, until it's pressed again" {
+  tab = open_game()
+  throw_at(tab, 540, 130)
+  wait(3s)
+  tab.click("Stop time")
+  stopped_at = ferry_x(tab)
+  point_at(tab, 700, 200)
+  wait(1s)
+  expect ferry_x(tab) == stopped_at and numbers_in(tab, ".target", "transform") == [700.0, 200.0]
+  expect text_of(tab, "#commentary") == "Time stands still while you aim for Chapel Stairs."
+  tab.click("Stop time")
+  wait(500ms)
+  expect ferry_x(tab) < stopped_at and text_of(tab, "#pails") == "2 left"
+}
+
+test "Hurry plays the same voyage three times as fast" {
+  tab = open_game()
+  throw_at(tab, 540, 130)
+  wait(3s)
+  unhurried = ferry_x(tab)
+  tab.click("Start over")
+  expect ferry_x(tab) == 600.0 and text_of(tab, "#pails") == "3 left"
+  tab.click("Hurry")
+  throw_at(tab, 540, 130)
+  wait(1s)
+  expect ferry_x(tab) == unhurried
+}
+
+test "Take back returns to the moment of each throw in turn, and marks where it was aimed" {
+  tab = open_game()
+  throw_at(tab, 540, 130)
+  wait(3s)
+  before = (ferry_x(tab), text_of(tab, ".drops li"))
+  throw_at(tab, 700, 200)
+  wait(2s)
+  tab.click("Take back")
+  wait(1s)
+  expect (ferry_x(tab), text_of(tab, ".drops li")) == before and text_of(tab, "#pails") == "2 left"
+  expect numbers_in(tab, ".ghost", "transform") == [700.0, 200.0]
+
+  tab.click("Take back")
+  expect ferry_x(tab) == 600.0 and drops_drawn(tab) == 0 and tab.is_disabled("Take back")
+  expect numbers_in(tab, ".target", "transform") == [540.0, 130.0]
+  throw_at(tab, 640, 160)
+  expect tab.count(css(".ghost")) == 0
+}

@@ -1,0 +1,55 @@
+// The card that's shown when a voyage is over. It leaves the wheel in view, since that runs on.
+import icons { Icon }
+import ./game
+
+pub view Ending() {
+  match game.voyage.stage() {
+    :finished => <Finished/>
+    :stranded => <Stranded/>
+    :waiting | :under_way => {}
+  }
+}
+
+view Finished() {
+  (pails, par) = (game.voyage.pails_thrown(), game.level.par())
+
+  <section class="ending" aria-label="Result">
+    <Icon
+      class="medal"
+      class.gold={pails <= par}
+      name={if pails <= par { icons.star } else { icons.check }}
+    />
+    <h2>"Every call made"</h2>
+    <p>
+      "You threw {pails.with_noun("pail", "pails")}. "
+      if pails < par {
+        "Even the miller needs {par}!"
+      } else if pails == par {
+        "The miller does no better."
+      } else {
+        "The miller can do it with {par}."
+      }
+    </p>
+    if not game.has_next_level { <p>"That was the last route, and the ferry can rest."</p> }
+    <div class="buttons">
+      if game.has_next_level {
+        <button class="primary" autofocus on.click={game.start_next()}>"Next route"</button>
+      }
+      <button on.click={game.start_over()}>"Play again"</button>
+    </div>
+  </section>
+}
+
+view Stranded() {
+  <section class="ending" aria-label="Result">
+    <Icon class="medal" name={icons.anchor}/>
+    <h2>"Becalmed"</h2>
+    <p>
+      "The ferry made {game.voyage.calls} of {game.voyage.route.size.with_noun("call", "calls")}."
+    </p>
+    <div class="buttons">
+      <button class="primary" autofocus on.click={game.take_back()}>"Rethrow the last pail"</button>
+      <button on.click={game.start_over()}>"Try again"</button>
+    </div>
+  </section>
+}

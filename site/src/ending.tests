@@ -1,0 +1,39 @@
+import test_tabs { css, wait }
+import ./helpers { ferry_x, open_game, text_of, throw_at }
+
+with test_tabs
+
+test "finishing a route leads on to the next" {
+  tab = open_game()
+  throw_at(tab, 640, 160)
+  wait(6s)
+  expect text_of(tab, ".ending p") == "You threw 1 pail. The miller does no better."
+  expect tab.count(css(".medal.gold")) == 1
+  throw_at(tab, 640, 160)
+  expect text_of(tab, "#pails") == "2 left"
+
+  tab.click("Next route")
+  expect text_of(tab, ".route .name") == "Willow Wharf | Bakery" and ferry_x(tab) == 600.0
+  expect tab.count(css(".ending")) == 0 and tab.is_disabled("Take back")
+}
+
+test "a wasted pail costs the star" {
+  tab = open_game()
+  throw_at(tab, 310, 450)
+  throw_at(tab, 640, 160)
+  wait(6s)
+  expect text_of(tab, ".ending p") == "You threw 2 pails. The miller can do it with 1."
+  expect tab.count(css(".medal.gold")) == 0
+}
+
+test "three misses becalm the ferry, and the last can be thrown again" {
+  tab = open_game()
+  for _ in 0..3 { throw_at(tab, 310, 450) }
+  expect tab.count(css(".ending")) == 0
+  wait(2s)
+  expect text_of(tab, ".ending p") == "The ferry made 0 of 1 call."
+  tab.click("Rethrow the last pail")
+  throw_at(tab, 640, 160)
+  wait(6s)
+  expect tab.is_visible("Every call made")
+}

@@ -14,3 +14,6 @@
 }
 
 body { background: var(--night); }
+
+dialog { background: var(--panel); }
+dialog h2 { margin: 0; font: 600 1.6rem var(--font-heading); }

@@ -14,6 +14,7 @@ main {
 header { grid-column: 1 / -1; display: flex; align-items: center; gap: 0.25rem; }
 h1 { flex: 1; margin: 0; font-size: 1.7rem; font-weight: 600; }
 h1 em { color: var(--lantern); }
+#stars { display: flex; align-items: center; gap: 0.35rem; padding: 0 0.5rem; color: var(--lantern); white-space: nowrap; }
 
 #commentary { min-height: 2.6rem; margin: 0; padding-top: 0.7rem; font: 1.1rem var(--font-heading); text-align: center; }
 

@@ -1,12 +1,26 @@
+import icons { Icon }
 import ./controls { Controls }
 import ./game
 import ./panel { Instruments, Route }
+import ./progress
+import ./rules/levels { levels }
 import ./stage { Stage }
+import ./timetable { Timetable }
 import ./words
+
+type Sheet = timetable
+
+var sheet: Sheet? = none
+
+// The wheel waits while a dialog covers it.
+fn open(chosen: Sheet) {
+  game.pause()
+  @sheet = chosen
+}
 
 view Page() {
   <main class="dark">
-    <header><h1>"The " <em>"Undecided"</em> " Waterwheel"</h1></header>
+    <Masthead/>
     <section class="play" aria-label="Game">
       <Stage/>
       <p id="commentary" role="status">{words.commentary(game.log, game.is_holding)}</p>
@@ -23,5 +37,19 @@ view Page() {
         <Instruments voyage={game.voyage}/>
       </section>
     </aside>
+    if @sheet == :timetable { <Timetable on.close={@sheet = none}/> }
   </main>
+}
+
+view Masthead() {
+  <header>
+    <h1>"The " <em>"Undecided"</em> " Waterwheel"</h1>
+    <span id="stars" title="Stars earned">
+      <Icon name={icons.star} role="img" aria-label="Stars"/>
+      "{progress.best.stars()} of {levels.size}"
+    </span>
+    <button class="ghost" aria-label="Routes" on.click={open(:timetable)}>
+      <Icon name={icons.map}/><span class="wide-only">"Routes"</span>
+    </button>
+  </header>
 }

@@ -46,11 +46,11 @@ test "Take back returns to the moment of each throw in turn, and marks where it 
   tab.click("Take back")
   wait(1s)
   expect (ferry_x(tab), text_of(tab, ".drops li")) == before and text_of(tab, "#pails") == "2 left"
-  expect numbers_in(tab, ".ghost", "transform") == [700.0, 200.0]
+  expect numbers_in(tab, ".earlier-aim", "transform") == [700.0, 200.0]
 
   tab.click("Take back")
   expect ferry_x(tab) == 600.0 and drops_drawn(tab) == 0 and tab.is_disabled("Take back")
   expect numbers_in(tab, ".target", "transform") == [540.0, 130.0]
   throw_at(tab, 640, 160)
-  expect tab.count(css(".ghost")) == 0
+  expect tab.count(css(".earlier-aim")) == 0
 }

@@ -1,6 +1,7 @@
 // The card that's shown when a voyage is over. It leaves the wheel in view, since that runs on.
 import icons { Icon }
 import ./game
+import ./rules/record { award_for }
 
 pub view Ending() {
   match game.voyage.stage() {
@@ -12,12 +13,13 @@ pub view Ending() {
 
 view Finished() {
   (pails, par) = (game.voyage.pails_thrown(), game.level.par())
+  is_starred = award_for(game.level, pails) == :starred
 
   <section class="ending" aria-label="Result">
     <Icon
       class="medal"
-      class.gold={pails <= par}
-      name={if pails <= par { icons.star } else { icons.check }}
+      class.gold={is_starred}
+      name={if is_starred { icons.star } else { icons.check }}
     />
     <h2>"Every call made"</h2>
     <p>

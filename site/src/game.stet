@@ -1,5 +1,6 @@
 // The game that's being played, and the clock that runs it.
 import extra/undo
+import ./progress
 import ./rules/levels { levels }
 import ./rules/logbook { Logbook }
 import ./rules/pail { Aim }
@@ -11,8 +12,8 @@ const hurried_rate = 3.0
 // pointer is astray if it has been dragged to where letting go won't throw.
 pub type Hold = lowered | paused | by_pointer(id: Int, is_astray: Bool)
 
-pub var level_number = 0
-pub var log = Logbook(levels[0].voyage())
+pub var level_number = progress.best.first_unfinished()
+pub var log = Logbook(levels[@level_number].voyage())
 pub var aim = Aim { x: 540, y: 130 }
 pub var hold = Hold.lowered
 pub var taken_back: Aim? = none
@@ -84,6 +85,14 @@ pub fn take_back() {
   pause()
 }
 
+fn tick() {
+  was_finished = @log.voyage.is_finished()
+  @log.advance()
+  if @log.voyage.is_finished() and not was_finished {
+    progress.note_finish(@level.title, @log.voyage.pails_thrown())
+  }
+}
+
 // A button that's let go in another window is never reported.
 task let_go_on_leaving {
   loop {
@@ -105,7 +114,7 @@ task run_the_wheel {
     ticks_due += seconds * F64(ticks_a_second)
     last_frame = now
     while ticks_due >= 1.0 and not @log.voyage.is_still() {
-      @log.advance()
+      tick()
       ticks_due -= 1.0
     }
   }

@@ -6,7 +6,7 @@ import ../rules/voyage { Voyage }
 import ./backdrop { Backdrop }
 import ./course { Course }
 import ./crossing { Ferry, Jetty, Rope }
-import ./throwing { Arc, Ghost, Miller, Spray }
+import ./throwing { Arc, EarlierAim, Miller, Spray }
 import ./waterwheel { Waterwheel }
 
 pub view Scene(voyage: Voyage, aim: Aim?, taken_back: Aim?) {
@@ -18,7 +18,7 @@ pub view Scene(voyage: Voyage, aim: Aim?, taken_back: Aim?) {
   <Waterwheel wheel={voyage.wheel} loads={voyage.water.loads()}/>
   <Miller pails_left={voyage.pails_left} is_aiming={aim is not none}/>
   <Spray drops={voyage.water.flight}/>
-  if taken_back is some(earlier) { <Ghost aim={earlier}/> }
+  if taken_back is some(earlier) { <EarlierAim aim={earlier}/> }
   if aim is some(target) {
     <Arc aim={target}/>
     <Course future={forecast(voyage, target)}/>

@@ -20,7 +20,7 @@
 .arc { stroke: #fff; stroke-width: 4; opacity: 0.65; }
 .target { stroke: #fff; stroke-width: 2; }
 .target ellipse { fill: #7fe0f522; stroke-dasharray: 3 7; }
-.ghost { stroke: var(--lantern); stroke-width: 3; stroke-linecap: round; }
+.earlier-aim { stroke: var(--lantern); stroke-width: 3; stroke-linecap: round; }
 .spray { stroke: var(--water); stroke-width: 5.5; }
 
 @media (prefers-reduced-motion: no-preference) {

@@ -38,8 +38,12 @@ pub view Arc(aim: Aim) {
 }
 
 // Where a throw that has been taken back was aimed, so that the next can be a little different.
-pub view Ghost(aim: Aim) {
-  <path class="ghost" transform="translate({aim.x} {aim.y})" d="M -6 -6 l 12 12 M 6 -6 l -12 12"/>
+pub view EarlierAim(aim: Aim) {
+  <path
+    class="earlier-aim"
+    transform="translate({aim.x} {aim.y})"
+    d="M -6 -6 l 12 12 M 6 -6 l -12 12"
+  />
 }
 
 // This has a dot for every fifth tick of the flight of the spray's middle.

@@ -1,0 +1,35 @@
+// The player's best results.
+import json { Json }
+import ./levels { Level, levels }
+
+// A star is for finishing with no more pails than the miller.
+pub type Award = unfinished | finished | starred
+
+pub fn award_for(level: Level, pails: Int) -> Award {
+  if pails <= level.par() { :starred } else { :finished }
+}
+
+// The fewest pails that each route has been finished with, by its title.
+pub data Record { fewest_pails: Map<Text, Int> = Map() }
+pub Record is Json
+
+pub fn Record.note(edit self, title: Str, pails: Int) {
+  // A result is kept only if it's the first or the best, and no other route's is touched.
+  claim @fewest_pails.get(title) == min(pails, (old @fewest_pails).get(title) else pails)
+  claim every other, best in old @fewest_pails {
+    other == title or @fewest_pails.get(other) == best
+  }
+
+  @fewest_pails[title] = min(pails, @fewest_pails.get(title) else pails)
+}
+
+pub fn Record.award(self, level: Level) -> Award {
+  award_for(level, @fewest_pails.get(level.title) else return :unfinished)
+}
+
+pub fn Record.stars(self) -> Int { levels.count(level => @award(level) == :starred) }
+
+// The route to open the page at.
+pub fn Record.first_unfinished(self) -> Int {
+  levels.find_where(level => @award(level) == :unfinished) else 0
+}

@@ -1,0 +1,48 @@
+import test_tabs { css, wait }
+import ./helpers { ferry_x, open_game, text_of, throw_at }
+
+with test_tabs
+
+test "choosing a route drops the voyage that's under way, and starts that one" {
+  tab = open_game()
+  throw_at(tab, 540, 130)
+  wait(3s)
+  tab.click("Routes")
+  covered_at = ferry_x(tab)
+  wait(1s)
+  expect ferry_x(tab) == covered_at and text_of(tab, "#result-7") == "3 calls, 3 pails"
+  expect tab.attribute(css("[aria-label='The Wedding'] .legs"), "d")
+    == "M 0 0 L 42 14 L 66 28 L -18 42"
+
+  tab.click("The Wedding")
+  expect tab.count(css("dialog")) == 0 and ferry_x(tab) == 600.0
+  expect text_of(tab, ".eyebrow") == "Route 8 · Gushing leaks"
+    and text_of(tab, "#pails") == "3 left"
+  expect text_of(tab, ".route .name") == "Chapel Stairs | Otter Inn | Bakery"
+  expect tab.count(css(".route li:last-child [aria-label=counterclockwise]")) == 1
+  expect tab.count(css(".route [aria-label=clockwise]")) == 2
+}
+
+test "the best result is kept, and a reload opens the first route that isn't finished" {
+  tab = open_game()
+  for (misses, result, stars) in [
+    (1, "Done in 2 pails", 0), (0, "Star for 1 pail", 1), (2, "Star for 1 pail", 1),
+  ] {
+    for _ in 0..misses { throw_at(tab, 310, 450) }
+    throw_at(tab, 640, 160)
+    wait(6s)
+    tab.reload()
+    expect text_of(tab, ".brief h2") == "Second Thoughts"
+      and text_of(tab, "#stars") == "{stars} of 12"
+    tab.click("Routes")
+    expect text_of(tab, "#result-0") == result
+    tab.click("Evensong")
+  }
+}
+
+test "a record that can't be read is treated as a new one" {
+  tab = open_game()
+  tab.store(:local, "record", "[not json")
+  tab.reload()
+  expect text_of(tab, ".brief h2") == "Evensong" and text_of(tab, "#stars") == "0 of 12"
+}

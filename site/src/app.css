@@ -20,7 +20,7 @@ h1 em { color: var(--lantern); }
 
 aside { display: flex; flex-direction: column; gap: 0.6rem; }
 aside section { padding: 0.8rem 0.9rem; border-radius: 14px; background: var(--panel); }
-.brief { flex: 1; }
+.brief { flex: 1; display: flex; flex-direction: column; }
 .eyebrow { margin: 0; color: var(--mist); font-size: 0.72rem; letter-spacing: 0.07em; text-transform: uppercase; }
 h2 { margin: 0.1rem 0 0.2rem; font: 600 1.45rem var(--font-heading); }
 .story { margin: 0 0 0.6rem; color: var(--mist); font-size: 0.85rem; line-height: 1.35; }

@@ -1,4 +1,5 @@
 import icons { Icon }
+import ./chart { Chart }
 import ./controls { Controls }
 import ./game
 import ./panel { Instruments, Route }
@@ -32,6 +33,7 @@ view Page() {
         <h2>{game.level.title}</h2>
         <p class="story">{game.level.story}</p>
         <Route voyage={game.voyage}/>
+        <Chart log={game.log}/>
       </section>
       <section class="readings" aria-label="Instruments">
         <Instruments voyage={game.voyage}/>

@@ -21,7 +21,7 @@ pub fn throw_at(tab: BrowserTab, x: Int, y: Int) {
 // The numbers in an attribute such as a transform or a path.
 pub fn numbers_in(tab: BrowserTab, selector: Str, name: Str) -> List<F64> {
   text = tab.attribute(css(selector), name) else panic("{selector} has no {name}")
-  spaced = text.replace("(", " ").replace(")", " ").replace(",", " ")
+  spaced = text.replace("(", " ").replace(")", " ").replace("%", " ")
   spaced.words().list().filter_map(word => word.to_float())
 }
 

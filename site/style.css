@@ -16,4 +16,5 @@
 body { background: var(--night); }
 
 dialog { background: var(--panel); }
+dialog header { display: flex; align-items: center; justify-content: space-between; }
 dialog h2 { margin: 0; font: 600 1.6rem var(--font-heading); }

@@ -2,6 +2,8 @@ import icons { Icon }
 import ./chart { Chart }
 import ./controls { Controls }
 import ./game
+import ./help { Help }
+import ./keys
 import ./panel { Instruments, Route }
 import ./progress
 import ./rules/levels { levels }
@@ -9,7 +11,7 @@ import ./stage { Stage }
 import ./timetable { Timetable }
 import ./words
 
-type Sheet = timetable
+type Sheet = timetable | help
 
 var sheet: Sheet? = none
 
@@ -20,7 +22,7 @@ fn open(chosen: Sheet) {
 }
 
 view Page() {
-  <main class="dark">
+  <main class="dark" on.keydown={keys.press(event)}>
     <Masthead/>
     <section class="play" aria-label="Game">
       <Stage/>
@@ -40,6 +42,7 @@ view Page() {
       </section>
     </aside>
     if @sheet == :timetable { <Timetable on.close={@sheet = none}/> }
+    if @sheet == :help { <Help on.close={@sheet = none}/> }
   </main>
 }
 
@@ -52,6 +55,9 @@ view Masthead() {
     </span>
     <button class="ghost" aria-label="Routes" on.click={open(:timetable)}>
       <Icon name={icons.map}/><span class="wide-only">"Routes"</span>
+    </button>
+    <button class="ghost" aria-label="How to play" on.click={open(:help)}>
+      <Icon name={icons.circle_question_mark}/><span class="wide-only">"How to play"</span>
     </button>
   </header>
 }

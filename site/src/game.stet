@@ -27,7 +27,7 @@ pub live voyage = @log.voyage
 pub live is_holding = @hold != :lowered
 pub live has_thrown = @voyage.pails_thrown() > 0
 pub live has_next_level = @level_number + 1 < levels.size
-pub live can_pause = @voyage.can_throw() and not @voyage.is_still()
+pub live can_pause = @voyage.stage() == :under_way
 
 // Whether the arc is shown, which is whenever it stays true for long enough to read.
 pub live is_aiming = @voyage.can_throw() and match @hold {
@@ -51,6 +51,12 @@ pub fn start_next() {
 }
 
 pub fn point_at(target: Aim) { @aim = target }
+
+pub fn nudge(x: Int, y: Int) {
+  if not @voyage.can_throw() { return }
+  @aim = Aim.toward(@aim.x + x, @aim.y + y)
+  pause()
+}
 
 pub fn raise_pail(how: Hold) {
   if @voyage.can_throw() { @hold = how }

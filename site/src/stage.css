@@ -1,4 +1,4 @@
-.stage { position: relative; }
+.stage { position: relative; border-radius: 14px; }
 .stage.ready svg { cursor: crosshair; }
 
 svg {

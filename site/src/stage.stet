@@ -44,10 +44,25 @@ fn release(event: PointerEvent) {
   game.throw()
 }
 
+fn throw_by_key(event: KeyEvent) {
+  // The buttons on the closing card keep their own keys.
+  if not event.target_is_self { return }
+  event.prevent_default()
+  if not event.repeat { game.throw() }
+}
+
 pub view Stage() {
-  <div class="stage" class.ready={game.voyage.can_throw()}>
+  <div
+    id="stage"
+    class="stage"
+    class.ready={game.voyage.can_throw()}
+    tabindex="0"
+    role="application"
+    aria-label="Aim with the arrow keys, and throw with Space"
+    on.keydown.space={throw_by_key(event)}
+    on.keydown.enter={throw_by_key(event)}
+  >
     <svg
-      id="pond-picture"
       viewBox="0 0 {scene_width} {scene_height}"
       role="img"
       aria-label="The millpond"

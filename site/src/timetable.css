@@ -1,5 +1,4 @@
 .timetable { width: min(54rem, 100vw - 1.5rem); max-width: none; }
-header { display: flex; align-items: center; justify-content: space-between; }
 p { margin: 0; color: var(--mist); }
 
 .routes { display: grid; grid-template-columns: repeat(auto-fill, minmax(min(11rem, 45%), 1fr)); gap: 0.6rem; margin-top: 1rem; }

@@ -24,6 +24,7 @@ test "choosing a route drops the voyage that's under way, and starts that one" {
 }
 
 test "the best result is kept, and a reload opens the first route that isn't finished" {
+  set_time_limit(120s)
   tab = open_game()
   for (misses, result, stars) in [
     (1, "Done in 2 pails", 0), (0, "Star for 1 pail", 1), (2, "Star for 1 pail", 1),

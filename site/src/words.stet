@@ -38,6 +38,7 @@ fn advice(voyage: Voyage, is_holding: Bool) -> Text {
       "Aim until the line on the water bends inside the lit lane, then throw."
     :waiting => "The wheel is at rest. Throw again for {next.title}."
     :stranded => "The pails are gone, and the wheel has stopped."
+    _ if is_holding and voyage.pails_left == 0 => "Time stands still."
     _ if is_holding => "Time stands still while you aim for {next.title}."
     _ if voyage.pails_left > 0 => "Next is {next.title}. Press and hold to stop time and aim."
     _ => "Next is {next.title}. It's up to the wheel now."

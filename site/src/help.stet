@@ -1,0 +1,43 @@
+// How to play.
+import icons { Icon }
+import widgets/dialog { Dialog }
+import widgets/shortcuts
+import ./keys
+
+pub view Help(on.close) {
+  <Dialog class="help" aria-label="How to play" on.close={on.close()}>
+    <header>
+      <h2>"How to play"</h2>
+      <button class="ghost icon" aria-label="Close" on.click={on.close()}>
+        <Icon name={icons.x}/>
+      </button>
+    </header>
+    <div class="columns">
+      <section>
+        <p>
+          <strong>"Throw. "</strong>
+          "Press in the sky, drag to aim, and let go. Time stands still while you hold the pail. To change your mind, let go over the pond."
+        </p>
+        <p>
+          <strong>"Wind. "</strong>
+          "Water on the right turns the wheel clockwise, and each turn winds the ferry 10 m east. A full bucket swings back, but one that has leaked away may carry on over the top."
+        </p>
+        <p>
+          <strong>"Call. "</strong>
+          "The ferry has to be in the lit lane, going no faster than 0.6 m/s. Turning round there will do. You have three pails for the whole route."
+        </p>
+        <p>
+          <strong>"Look ahead. "</strong>
+          "While you aim, the dotted line on the water is the ferry's next ten seconds, and a numbered lantern on it is a call."
+        </p>
+      </section>
+      <section aria-label="Keys">
+        <p>
+          <strong>"By keyboard. "</strong>
+          "The arrow keys aim, or aim finely with Shift. Then Space or Enter throws."
+        </p>
+        <shortcuts.Sheet commands={keys.commands}/>
+      </section>
+    </div>
+  </Dialog>
+}

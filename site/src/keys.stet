@@ -1,0 +1,45 @@
+// Playing by keyboard. One list feeds both the keys and the help that describes them.
+import widgets/shortcuts { Command, Listener }
+import ./game
+
+pub type Order = nudge(x: Int, y: Int) | stop_time | hurry | take_back | start_over | put_down
+
+const step = 6
+
+pub const commands: List<Command<Order>> = [
+  Command { id: :stop_time, label: "Stop or start time", keys: "p" },
+  Command { id: :hurry, label: "Hurry", keys: "f" },
+  Command { id: :take_back, label: "Take back a throw", keys: "z" },
+  Command { id: :start_over, label: "Start over", keys: "r" },
+  Command { id: :put_down, label: "Put the pail down", keys: "escape" },
+]
+
+// The help sums these up in one line.
+const nudges: List<Command<Order>> = [
+  ("left", -1, 0), ("right", 1, 0), ("up", 0, -1), ("down", 0, 1),
+].flat_map(((key, x, y)) => [
+  Command { id: Order.nudge(x * step, y * step), label: "Aim {key}", keys: "{key}" },
+  Command { id: Order.nudge(x, y), label: "Aim a little {key}", keys: "shift+{key}" },
+])
+
+var listener = Listener()
+
+pub fn press(event: KeyEvent) {
+  order = @listener.press(event, commands + nudges) else return
+
+  // Only the aim keeps going while a key is held.
+  if event.repeat and order is not :nudge(_, _) { return }
+  match order {
+    :nudge(x, y) => {
+      game.nudge(x, y)
+
+      // With the focus on the picture, Space throws, and doesn't press whichever button had it.
+      Window.focus("stage")
+    }
+    :stop_time => game.toggle_pause()
+    :hurry => game.toggle_hurry()
+    :take_back => game.take_back()
+    :start_over => game.start_over()
+    :put_down => game.lower_pail()
+  }
+}

@@ -1,0 +1,71 @@
+import test_tabs { css, wait }
+import ./helpers { drops_drawn, ferry_x, numbers_in, open_game, point_at, text_of }
+
+with test_tabs
+
+test "a route can be played with the keyboard alone" {
+  tab = open_game()
+  for _ in 0..17 { tab.press("right") }
+  for _ in 0..5 { tab.press("down") }
+  for _ in 0..2 { tab.press("shift+left") }
+  expect numbers_in(tab, ".target", "transform") == [640.0, 160.0]
+  tab.press("space")
+  wait(6s)
+  expect tab.is_focused("Next route")
+  tab.press("enter")
+  expect text_of(tab, ".brief h2") == "Second Thoughts" and text_of(tab, "#pails") == "3 left"
+}
+
+test "an arrow key stops time, and Escape starts it again without a throw" {
+  tab = open_game()
+  tab.press("up")
+  tab.press("enter")
+  wait(3s)
+  tab.press("up")
+  stopped_at = ferry_x(tab)
+  wait(1s)
+  expect ferry_x(tab) == stopped_at
+  tab.press("escape")
+  wait(500ms)
+  expect ferry_x(tab) != stopped_at and text_of(tab, "#pails") == "2 left"
+}
+
+test "the letter keys do what the help says" {
+  tab = open_game()
+  tab.press("left")
+  for _ in 0..3 { tab.press("space") }
+  tab.press("p")
+  tab.press("f")
+  expect text_of(tab, "[aria-pressed=true]") == "Stop time | Hurry"
+  expect text_of(tab, "#commentary") == "Time stands still."
+  tab.press("z")
+  expect text_of(tab, "#pails") == "1 left"
+  tab.press("r")
+  expect text_of(tab, "#pails") == "3 left"
+}
+
+test "Space presses a button that has the focus, and throws nothing" {
+  tab = open_game()
+  tab.focus("Hurry")
+  tab.press("space")
+  expect text_of(tab, "[aria-pressed=true]") == "Hurry" and drops_drawn(tab) == 0
+}
+
+test "keys do nothing behind the help" {
+  tab = open_game()
+  tab.click("How to play")
+  tab.press("right")
+  expect tab.count(css("dialog")) == 1 and numbers_in(tab, ".target", "transform") == [540.0, 130.0]
+  tab.press("escape")
+  expect tab.count(css("dialog")) == 0
+}
+
+test "a key that ends a drag leaves nothing to throw when the button comes up" {
+  (key, pails) = each(("escape", "3 left"), ("r", "3 left"), ("space", "2 left"))
+  tab = open_game()
+  point_at(tab, 640, 160)
+  tab.pointer_down()
+  tab.press(key)
+  tab.pointer_up()
+  expect text_of(tab, "#pails") == pails
+}

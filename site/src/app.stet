@@ -26,7 +26,9 @@ view Page() {
     <Masthead/>
     <section class="play" aria-label="Game">
       <Stage/>
-      <p id="commentary" role="status">{words.commentary(game.log, game.is_holding)}</p>
+      <p id="commentary" role="status">
+        {words.commentary(game.log, game.is_holding, game.is_watching)}
+      </p>
       <Controls/>
     </section>
     <aside>

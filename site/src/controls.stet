@@ -14,11 +14,17 @@ pub view Controls() {
     <button aria-pressed={game.is_hurrying} on.click={game.toggle_hurry()}>
       <Icon name={icons.fast_forward}/>"Hurry"
     </button>
-    <button disabled={not game.has_thrown} on.click={game.take_back()}>
+    <button disabled={not game.can_take_back} on.click={game.take_back()}>
       <Icon name={icons.undo_2}/>"Take back"
     </button>
-    <button disabled={not game.has_thrown} on.click={game.start_over()}>
+    <button disabled={not game.can_start_over} on.click={game.start_over()}>
       <Icon name={icons.skip_back}/>"Start over"
+    </button>
+    <button
+      aria-pressed={game.is_watching}
+      on.click={if game.is_watching { game.start_over() } else { game.watch_miller() }}
+    >
+      <Icon name={icons.eye}/>"Show me"
     </button>
   </div>
 }

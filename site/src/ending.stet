@@ -5,6 +5,7 @@ import ./rules/record { award_for }
 
 pub view Ending() {
   match game.voyage.stage() {
+    :finished if game.is_watching => <Demonstrated/>
     :finished => <Finished/>
     :stranded => <Stranded/>
     :waiting | :under_way => {}
@@ -38,6 +39,17 @@ view Finished() {
         <button class="primary" autofocus on.click={game.start_next()}>"Next route"</button>
       }
       <button on.click={game.start_over()}>"Play again"</button>
+    </div>
+  </section>
+}
+
+view Demonstrated() {
+  <section class="ending" aria-label="Result">
+    <Icon class="medal" name={icons.eye}/>
+    <h2>"That's the miller's way"</h2>
+    <p>"There are others. A cross will mark where the first pail was aimed."</p>
+    <div class="buttons">
+      <button class="primary" autofocus on.click={game.start_over()}>"My turn"</button>
     </div>
   </section>
 }

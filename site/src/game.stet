@@ -7,6 +7,7 @@ import ./rules/pail { Aim }
 import ./rules/space { ticks_a_second }
 
 const hurried_rate = 3.0
+const millers_pause = 1500ms
 
 // Time stands still unless the pail is lowered, so there's no rush to aim at a moving wheel. A
 // pointer is astray if it has been dragged to where letting go won't throw.
@@ -16,8 +17,14 @@ pub var level_number = progress.best.first_unfinished()
 pub var log = Logbook(levels[@level_number].voyage())
 pub var aim = Aim { x: 540, y: 130 }
 pub var hold = Hold.lowered
-pub var taken_back: Aim? = none
 pub var is_hurrying = false
+
+// Whether the miller is showing how it's done. The player can't throw then, and nothing is
+// recorded.
+pub var is_watching = false
+
+// An aim to mark in the picture, to help with the next throw.
+pub var earlier_aim: Aim? = none
 
 // The logbook as it was just before each throw.
 var history = undo.History<Logbook>.new()
@@ -25,26 +32,44 @@ var history = undo.History<Logbook>.new()
 pub live level = levels[@level_number]
 pub live voyage = @log.voyage
 pub live is_holding = @hold != :lowered
-pub live has_thrown = @voyage.pails_thrown() > 0
+pub live can_throw = @voyage.can_throw() and not @is_watching
+pub live can_take_back = @voyage.pails_thrown() > 0 and not @is_watching
+pub live can_start_over = @voyage.pails_thrown() > 0 or @is_watching
 pub live has_next_level = @level_number + 1 < levels.size
 pub live can_pause = @voyage.stage() == :under_way
 
 // Whether the arc is shown, which is whenever it stays true for long enough to read.
-pub live is_aiming = @voyage.can_throw() and match @hold {
+live is_aiming = @can_throw and match @hold {
   :lowered => @voyage.is_still()
   :paused => true
   :by_pointer(_, is_astray) => not is_astray
 }
+
+live millers_aim = if @is_watching { @level.due_aim(@log.voyage) } else { none }
+pub live shown_aim: Aim? = if @is_aiming { @aim } else { @millers_aim }
+
+// The clock also stops when nothing is moving, so a page that's left open does no work.
+live is_running = not @is_holding and not @log.voyage.is_still() and @millers_aim is none
 
 pub fn start(number: Int) {
   @level_number = number
   @log = Logbook(levels[number].voyage())
   @history.clear()
   @hold = :lowered
-  @taken_back = none
+  @is_watching = false
+  @earlier_aim = none
 }
 
-pub fn start_over() { start(@level_number) }
+pub fn start_over() {
+  first_aim = @log.throws.first()?.aim
+  start(@level_number)
+  @earlier_aim = first_aim
+}
+
+pub fn watch_miller() {
+  start(@level_number)
+  @is_watching = true
+}
 
 pub fn start_next() {
   if @has_next_level { start(@level_number + 1) }
@@ -53,13 +78,13 @@ pub fn start_next() {
 pub fn point_at(target: Aim) { @aim = target }
 
 pub fn nudge(x: Int, y: Int) {
-  if not @voyage.can_throw() { return }
+  if not @can_throw { return }
   @aim = Aim.toward(@aim.x + x, @aim.y + y)
   pause()
 }
 
 pub fn raise_pail(how: Hold) {
-  if @voyage.can_throw() { @hold = how }
+  if @can_throw { @hold = how }
 }
 
 pub fn lower_pail() { @hold = :lowered }
@@ -75,17 +100,21 @@ pub fn toggle_pause() {
 pub fn toggle_hurry() { @is_hurrying = not @is_hurrying }
 
 pub fn throw() {
-  if not @voyage.can_throw() { return }
+  if @can_throw { let_fly(@aim) }
+}
+
+fn let_fly(target: Aim) {
   lower_pail()
-  @taken_back = none
+  @earlier_aim = none
   @history.record(@log)
-  @log.throw(@aim)
+  @log.throw(target)
 }
 
 // Goes back to the moment of the latest throw, and waits there.
 pub fn take_back() {
+  if @is_watching { return }
   @aim = @log.throws.last()?.aim else return
-  @taken_back = @aim
+  @earlier_aim = @aim
   @history.undo(edit @log)
   lower_pail()
   pause()
@@ -94,7 +123,7 @@ pub fn take_back() {
 fn tick() {
   was_finished = @log.voyage.is_finished()
   @log.advance()
-  if @log.voyage.is_finished() and not was_finished {
+  if @log.voyage.is_finished() and not was_finished and not @is_watching {
     progress.note_finish(@level.title, @log.voyage.pails_thrown())
   }
 }
@@ -107,8 +136,15 @@ task let_go_on_leaving {
   }
 }
 
+task millers_throw {
+  run while @millers_aim is not none and not @is_holding
+
+  await sleep(millers_pause)
+  let_fly(@millers_aim else return)
+}
+
 task run_the_wheel {
-  run while not @is_holding and not @voyage.is_still()
+  run while @is_running
 
   var last_frame = await Window.next_frame(), ticks_due = 0.0
   loop {
@@ -119,7 +155,7 @@ task run_the_wheel {
       min(now - last_frame, 100.0) / 1000.0 * (if @is_hurrying { hurried_rate } else { 1.0 })
     ticks_due += seconds * F64(ticks_a_second)
     last_frame = now
-    while ticks_due >= 1.0 and not @log.voyage.is_still() {
+    while ticks_due >= 1.0 and @is_running {
       tick()
       ticks_due -= 1.0
     }

@@ -31,7 +31,11 @@ pub view Help(on.close) {
           "While you aim, the dotted line on the water is the ferry's next ten seconds, and a numbered lantern on it is a call."
         </p>
       </section>
-      <section aria-label="Keys">
+      <section>
+        <p>
+          <strong>"Stuck? "</strong>
+          "Take back a throw as often as you like, or press Show me to start the route again and watch the miller sail it."
+        </p>
         <p>
           <strong>"By keyboard. "</strong>
           "The arrow keys aim, or aim finely with Shift. Then Space or Enter throws."

@@ -55,7 +55,7 @@ pub view Stage() {
   <div
     id="stage"
     class="stage"
-    class.ready={game.voyage.can_throw()}
+    class.ready={game.can_throw}
     tabindex="0"
     role="application"
     aria-label="Aim with the arrow keys, and throw with Space"
@@ -71,11 +71,7 @@ pub view Stage() {
       on.pointerup={release(event)}
       on.pointercancel={if is_holding_pail(event) { game.lower_pail() }}
     >
-      <Scene
-        voyage={game.voyage}
-        aim={if game.is_aiming { game.aim } else { none }}
-        taken_back={game.taken_back}
-      />
+      <Scene voyage={game.voyage} aim={game.shown_aim} earlier_aim={game.earlier_aim}/>
     </svg>
     <Ending/>
   </div>

@@ -31,9 +31,10 @@ fn report(news: News) -> Text {
   }
 }
 
-fn advice(voyage: Voyage, is_holding: Bool) -> Text {
+fn advice(voyage: Voyage, is_holding: Bool, is_watching: Bool) -> Text {
   next = voyage.next_landing() else return "That's the whole route."
   match voyage.stage() {
+    _ if is_watching => "The miller is making for {next.title}."
     :waiting if voyage.pails_thrown() == 0 =>
       "Aim until the line on the water bends inside the lit lane, then throw."
     :waiting => "The wheel is at rest. Throw again for {next.title}."
@@ -45,8 +46,8 @@ fn advice(voyage: Voyage, is_holding: Bool) -> Text {
   }
 }
 
-pub fn commentary(log: Logbook, is_holding: Bool) -> Text {
-  "{report(log.news)} {advice(log.voyage, is_holding)}".trim()
+pub fn commentary(log: Logbook, is_holding: Bool, is_watching: Bool) -> Text {
+  "{report(log.news)} {advice(log.voyage, is_holding, is_watching)}".trim()
 }
 
 // Which way the wheel has to turn to get to this stop from the one before.

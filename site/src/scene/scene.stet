@@ -9,7 +9,7 @@ import ./crossing { Ferry, Jetty, Rope }
 import ./throwing { Arc, EarlierAim, Miller, Spray }
 import ./waterwheel { Waterwheel }
 
-pub view Scene(voyage: Voyage, aim: Aim?, taken_back: Aim?) {
+pub view Scene(voyage: Voyage, aim: Aim?, earlier_aim: Aim?) {
   <Backdrop/>
   for landing in Landing.all {
     <Jetty landing={landing} is_next={voyage.next_landing() == landing}/>
@@ -18,7 +18,7 @@ pub view Scene(voyage: Voyage, aim: Aim?, taken_back: Aim?) {
   <Waterwheel wheel={voyage.wheel} loads={voyage.water.loads()}/>
   <Miller pails_left={voyage.pails_left} is_aiming={aim is not none}/>
   <Spray drops={voyage.water.flight}/>
-  if taken_back is some(earlier) { <EarlierAim aim={earlier}/> }
+  if earlier_aim is some(earlier) { <EarlierAim aim={earlier}/> }
   if aim is some(target) {
     <Arc aim={target}/>
     <Course future={forecast(voyage, target)}/>

@@ -37,7 +37,7 @@ pub view Arc(aim: Aim) {
   </g>
 }
 
-// Where a throw that has been taken back was aimed, so that the next can be a little different.
+// Where this pail was aimed on the last try, so that the next can be a little different.
 pub view EarlierAim(aim: Aim) {
   <path
     class="earlier-aim"

@@ -1,0 +1,46 @@
+import test_tabs { css, wait }
+import ./helpers { drops_drawn, ferry_x, numbers_in, open_game, text_of, throw_at }
+
+with test_tabs
+
+test "the miller aims, throws and finishes, and it doesn't count as the player's" {
+  tab = open_game()
+  tab.click("Show me")
+  expect numbers_in(tab, ".target", "transform") == [640.0, 160.0]
+  expect text_of(tab, "#commentary") == "The miller is making for Chapel Stairs."
+  wait(8s)
+  expect tab.is_visible("That's the miller's way") and text_of(tab, "#stars") == "0 of 12"
+  tab.click("My turn")
+  expect ferry_x(tab) == 600.0 and numbers_in(tab, ".earlier-aim", "transform") == [640.0, 160.0]
+}
+
+test "the miller's timing holds on a route of three pails, even in a hurry" {
+  set_time_limit(120s)
+  tab = open_game()
+  tab.click("Routes")
+  tab.click("Cold Feet")
+  tab.click("Hurry")
+  tab.click("Show me")
+  wait(20s)
+  expect tab.count(css(".route .done")) == 7 and tab.count(css(".passenger")) == 7
+}
+
+test "the player can't throw or take back while watching" {
+  tab = open_game()
+  tab.click("Show me")
+  throw_at(tab, 310, 450)
+  tab.press("space")
+  expect drops_drawn(tab) == 0
+  wait(2s)
+  tab.press("z")
+  expect text_of(tab, "#pails") == "2 left" and tab.is_disabled("Take back")
+}
+
+test "a miller who is stopped while aiming never throws" {
+  tab = open_game()
+  tab.click("Show me")
+  wait(1s)
+  tab.click(each("Show me", "Start over"))
+  wait(2s)
+  expect text_of(tab, "#pails") == "3 left" and tab.count(css("[aria-pressed=true]")) == 0
+}

@@ -6,6 +6,6 @@ test "the pond opens with empty buckets, the ferry in the middle and the first l
   tab = open_tab("/")
   expect tab.count(css(".bucket")) == 10 and tab.count(css(".load")) == 0
   expect tab.attribute(css(".ferry"), "transform") == "translate(600 606)"
-  expect tab.texts(css(".jetty.next")) == ["Chapel Stairs"]
+  expect tab.texts(css(".jetty.next .title")) == ["Chapel Stairs"]
   expect tab.attribute(css(".jetty.next"), "transform") == "translate(880 0)"
 }

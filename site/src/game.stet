@@ -1,6 +1,7 @@
 // The game that's being played, and the clock that runs it.
 import extra/undo
 import ./progress
+import ./ripples
 import ./rules/levels { levels }
 import ./rules/logbook { Logbook }
 import ./rules/pail { Aim }
@@ -122,6 +123,7 @@ pub fn take_back() {
 
 fn tick() {
   was_finished = @log.voyage.is_finished()
+  ripples.add_for(@log.voyage.water)
   @log.advance()
   if @log.voyage.is_finished() and not was_finished and not @is_watching {
     progress.note_finish(@level.title, @log.voyage.pails_thrown())

@@ -1,6 +1,7 @@
 // The picture as something to play on: it turns presses and drags into aims and throws.
 import ./ending { Ending }
 import ./game
+import ./ripples
 import ./rules/pail { Aim }
 import ./rules/space { scene_height, scene_width }
 import ./scene/scene { Scene }
@@ -71,7 +72,12 @@ pub view Stage() {
       on.pointerup={release(event)}
       on.pointercancel={if is_holding_pail(event) { game.lower_pail() }}
     >
-      <Scene voyage={game.voyage} aim={game.shown_aim} earlier_aim={game.earlier_aim}/>
+      <Scene
+        voyage={game.voyage}
+        aim={game.shown_aim}
+        earlier_aim={game.earlier_aim}
+        ripples={ripples.recent}
+      />
     </svg>
     <Ending/>
   </div>

@@ -86,3 +86,13 @@ test "a call that's coming is marked in its landing's lane" {
   expect tab.texts(css(".forecast .call")) == ["1"]
   expect 840.0 <= numbers_in(tab, ".forecast .call", "transform")[0] <= 920.0
 }
+
+test "water that misses makes ripples where it falls" {
+  tab = open_game()
+  throw_at(tab, 310, 450)
+  wait(1s)
+  expect tab.count(css(".ripple")) == 0
+  wait(1s)
+  expect tab.count(css(".ripple")) == 40
+  expect 280.0 < numbers_in(tab, ".ripple:last-of-type", "cx")[0] < 380.0
+}

@@ -12,6 +12,8 @@ pub const ticks_to_aim = 144
 // A drop falls this much faster with each tick.
 const gravity = 5000
 
+pub const pond_surface = 560 * pixel
+
 // The miller can aim at any pixel within these limits.
 pub const nearest_aim = 300
 pub const furthest_aim = 900
@@ -27,6 +29,8 @@ pub fn Aim.toward(x: Int, y: Int) -> Aim {
 }
 
 pub data Drop { at: Point, velocity: Point }
+
+pub fn Drop.is_in_pond(self) -> Bool { @at.y >= pond_surface }
 
 // The same drop, one tick later.
 pub fn Drop.flown(self) -> Drop {

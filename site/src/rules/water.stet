@@ -4,7 +4,6 @@ import ./space { Point, pixel }
 import ./wheel { bucket_count }
 
 pub const drop_count = 300
-pub const pond_surface = 560 * pixel
 
 pub const bucket_capacity = 40
 pub const bucket_width = 54 * pixel
@@ -73,7 +72,7 @@ fn Water.fly(edit self, before: [Point], after: [Point]) {
     entered = mouth_entered(drop.at, flown.at, before, after)
     if entered is some(number) and @buckets[number].drops < bucket_capacity {
       @buckets[number].drops += 1
-    } else if flown.at.y >= pond_surface {
+    } else if flown.is_in_pond() {
       @pond += 1
     } else {
       @flight.push(flown)

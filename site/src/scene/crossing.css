@@ -23,8 +23,24 @@ text { fill: #e6dccb; font: 600 17px var(--font-heading); text-anchor: middle; }
 .coat-1 { fill: #8fd6b4; }
 .coat-2 { fill: #d9b3f0; }
 
+.flare { fill: #ffc46644; stroke: #fff3cf; stroke-width: 4; opacity: 0; transform-origin: 0 -50px; }
+
+/* On a phone, one large word is easier to read than the whole title. */
+.short { display: none; font-size: 30px; text-transform: capitalize; }
+
+@media (max-width: 36rem) {
+  .title { display: none; }
+  .short { display: block; }
+  .sign { y: 504px; height: 38px; }
+}
+
 @media (prefers-reduced-motion: no-preference) {
+  .flare { animation: flare 1.1s ease-out; }
   .boat { animation: bob 2.2s ease-in-out infinite alternate; }
+}
+
+@keyframes flare {
+  from { opacity: 1; scale: 0.1; }
 }
 
 @keyframes bob {

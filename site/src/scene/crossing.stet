@@ -9,7 +9,8 @@ pub view Jetty(landing: Landing, is_next: Bool) {
     <path class="piles" d="M -34 548 v 16 M 34 548 v 16 M -34 548 v -12 M 34 548 v -12"/>
     <path class="deck" d="M -40 549 h 80"/>
     <rect class="sign" x="-66" y="510" width="132" height="27" rx="6"/>
-    <text y="529.5">{landing.title}</text>
+    <text class="title" y="529.5">{landing.title}</text>
+    <text class="short" y="533">{landing.name}</text>
   </g>
 }
 
@@ -30,6 +31,8 @@ pub view Ferry(position: Int, passengers: Int) {
     <g class="boat">
       <path class="mast" d="M 0 -14 v -34"/>
       <circle cy="-50" r="24" fill="url(#glow)"/>
+      // The key makes the lantern flare again at each call.
+      if passengers > 0 { <circle class="flare" key={passengers} cy="-50" r="70"/> }
       <circle class="lamp" cy="-50" r="5"/>
       for seat in 0..passengers {
         <g class="passenger coat-{seat % 3}" transform="translate({seat_offset(seat)} -15)">

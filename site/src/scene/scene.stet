@@ -1,4 +1,5 @@
 // The whole picture, from back to front.
+import ../ripples { Ripple }
 import ../rules/ferry { Landing }
 import ../rules/logbook { forecast }
 import ../rules/pail { Aim }
@@ -6,14 +7,15 @@ import ../rules/voyage { Voyage }
 import ./backdrop { Backdrop }
 import ./course { Course }
 import ./crossing { Ferry, Jetty, Rope }
-import ./throwing { Arc, EarlierAim, Miller, Spray }
+import ./throwing { Arc, EarlierAim, Miller, Ripples, Spray }
 import ./waterwheel { Waterwheel }
 
-pub view Scene(voyage: Voyage, aim: Aim?, earlier_aim: Aim?) {
+pub view Scene(voyage: Voyage, aim: Aim?, earlier_aim: Aim?, ripples: [Ripple]) {
   <Backdrop/>
   for landing in Landing.all {
     <Jetty landing={landing} is_next={voyage.next_landing() == landing}/>
   }
+  <Ripples ripples={ripples}/>
   <Rope position={voyage.ferry()}/>
   <Waterwheel wheel={voyage.wheel} loads={voyage.water.loads()}/>
   <Miller pails_left={voyage.pails_left} is_aiming={aim is not none}/>

@@ -23,8 +23,15 @@
 .earlier-aim { stroke: var(--lantern); stroke-width: 3; stroke-linecap: round; }
 .spray { stroke: var(--water); stroke-width: 5.5; }
 
+.ripple { fill: none; stroke: #d7f6ff; stroke-width: 2; opacity: 0; transform-box: fill-box; transform-origin: center; }
+
 @media (prefers-reduced-motion: no-preference) {
+  .ripple { animation: spread 1.1s ease-out; }
   .swung { animation: swing 0.7s ease-in-out; }
+}
+
+@keyframes spread {
+  from { opacity: 0.9; scale: 0.15; }
 }
 
 @keyframes swing {

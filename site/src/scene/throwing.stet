@@ -1,6 +1,6 @@
 // The miller, the arc that a throw would take, and the water in the air.
-import ../rules/pail { Aim, Drop }
-import ../rules/water { pond_surface }
+import ../ripples { Ripple }
+import ../rules/pail { Aim, Drop, pond_surface }
 import ./units { coordinates, pixels }
 
 pub view Miller(pails_left: Int, is_aiming: Bool) {
@@ -49,7 +49,7 @@ pub view EarlierAim(aim: Aim) {
 // This has a dot for every fifth tick of the flight of the spray's middle.
 fn arc_of(aim: Aim) -> Text {
   var drop = aim.middle_drop(), path = ""
-  while drop.at.y < pond_surface {
+  while not drop.is_in_pond() {
     for _ in 0..5 { drop = drop.flown() }
     path.add("M {coordinates(drop.at)} h 0 ")
   }
@@ -64,4 +64,10 @@ pub view Spray(drops: [Drop]) {
   })
 
   <path class="spray" d={streaks.join(" ")}/>
+}
+
+pub view Ripples(ripples: [Ripple]) {
+  for ripple in ripples {
+    <ellipse class="ripple" cx={pixels(ripple.x)} cy={pixels(pond_surface)} rx="18" ry="4"/>
+  }
 }

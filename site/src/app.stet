@@ -7,9 +7,13 @@ import ./keys
 import ./panel { Instruments, Route }
 import ./progress
 import ./rules/levels { levels }
+import ./sound
+import ./speaker { Speaker, WebSpeaker }
 import ./stage { Stage }
 import ./timetable { Timetable }
 import ./words
+
+with Speaker = WebSpeaker {}
 
 type Sheet = timetable | help
 
@@ -60,6 +64,13 @@ view Masthead() {
     </button>
     <button class="ghost" aria-label="How to play" on.click={open(:help)}>
       <Icon name={icons.circle_question_mark}/><span class="wide-only">"How to play"</span>
+    </button>
+    <button
+      class="ghost icon"
+      aria-label={if sound.is_on { "Mute" } else { "Unmute" }}
+      on.click={sound.toggle()}
+    >
+      <Icon name={if sound.is_on { icons.volume_2 } else { icons.volume_x }}/>
     </button>
   </header>
 }

@@ -4,8 +4,9 @@ import ./progress
 import ./ripples
 import ./rules/levels { levels }
 import ./rules/logbook { Logbook }
-import ./rules/pail { Aim }
+import ./rules/pail { Aim, pailful }
 import ./rules/space { ticks_a_second }
+import ./sound
 
 const hurried_rate = 3.0
 const millers_pause = 1500ms
@@ -109,6 +110,7 @@ fn let_fly(target: Aim) {
   @earlier_aim = none
   @history.record(@log)
   @log.throw(target)
+  sound.play(:slosh)
 }
 
 // Goes back to the moment of the latest throw, and waits there.
@@ -122,10 +124,18 @@ pub fn take_back() {
 }
 
 fn tick() {
-  was_finished = @log.voyage.is_finished()
+  (calls, held) = (@log.voyage.calls, @log.voyage.water.in_buckets())
   ripples.add_for(@log.voyage.water)
   @log.advance()
-  if @log.voyage.is_finished() and not was_finished and not @is_watching {
+  if @log.voyage.water.in_buckets() > held { sound.play(:plink(F64(held) / F64(pailful))) }
+  if @log.voyage.calls == calls { return }
+  sound.play(:bell(calls))
+  if @log.voyage.is_finished() { finish() }
+}
+
+fn finish() {
+  sound.play(:peal)
+  if not @is_watching {
     progress.note_finish(@level.title, @log.voyage.pails_thrown())
   }
 }

@@ -1,0 +1,31 @@
+import test_tabs { wait }
+import ./helpers { open_game, throw_at }
+
+data Ear {}
+
+Ear is Speaker {
+  fn play(self, _noise: Noise) {}
+}
+
+with test_tabs, Speaker = Ear {}
+
+test "a voyage sloshes, plinks, rings for its call and ends with a peal" {
+  tab = open_game()
+  throw_at(tab, 640, 160)
+  wait(6s)
+  heard = Speaker.play.calls.map(call => call.args.noise)
+  expect heard.filter(noise => noise is not :plink(_)) == [:slosh, :bell(0), :peal]
+  expect heard[1] is :plink(_)
+}
+
+test "a muted page is silent, even after a reload" {
+  tab = open_game()
+  tab.click("Mute")
+  tab.reload()
+  throw_at(tab, 640, 160)
+  wait(2s)
+  expect Speaker.play.calls.is_empty()
+  tab.click("Unmute")
+  throw_at(tab, 640, 160)
+  expect Speaker.play.calls.size == 1
+}

@@ -12,9 +12,10 @@ main {
 }
 
 header { grid-column: 1 / -1; display: flex; align-items: center; gap: 0.25rem; }
-h1 { flex: 1; margin: 0; font-size: 1.7rem; font-weight: 600; }
+h1 { margin: 0; font-size: 1.7rem; font-weight: 600; }
 h1 em { color: var(--lantern); }
-#stars { display: flex; align-items: center; gap: 0.35rem; padding: 0 0.5rem; color: var(--lantern); white-space: nowrap; }
+.tagline { margin: 0.35rem 0 0 0.75rem; color: var(--mist); font: italic 1rem var(--font-heading); }
+#stars { margin-left: auto; display: flex; align-items: center; gap: 0.35rem; padding: 0 0.5rem; color: var(--lantern); white-space: nowrap; }
 
 #commentary { min-height: 2.6rem; margin: 0; padding-top: 0.7rem; font: 1.1rem var(--font-heading); text-align: center; }
 
@@ -22,9 +23,20 @@ aside { display: flex; flex-direction: column; gap: 0.6rem; }
 aside section { padding: 0.8rem 0.9rem; border-radius: 14px; background: var(--panel); }
 .brief { flex: 1; display: flex; flex-direction: column; }
 .eyebrow { margin: 0; color: var(--mist); font-size: 0.72rem; letter-spacing: 0.07em; text-transform: uppercase; }
-h2 { margin: 0.1rem 0 0.2rem; font: 600 1.45rem var(--font-heading); }
+.heading { display: flex; align-items: center; justify-content: space-between; gap: 0.5rem; }
+h2 { margin: 0.1rem 0 0.2rem; font: 600 1.25rem var(--font-heading); }
+#par { display: flex; align-items: center; gap: 0.2rem; color: var(--lantern); font-size: 0.8rem; white-space: nowrap; }
 .story { margin: 0 0 0.6rem; color: var(--mist); font-size: 0.85rem; line-height: 1.35; }
 .readings { display: grid; gap: 0.7rem; }
+
+@media (max-width: 72rem) {
+  .tagline { display: none; }
+}
+
+@media (max-width: 30rem) {
+  #stars { display: none; }
+  header h1 { flex: 1; }
+}
 
 @media (max-width: 52rem) {
   main { grid-template-columns: minmax(0, var(--picture-width)); align-content: start; padding: 0.5rem; }

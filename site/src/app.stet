@@ -38,7 +38,13 @@ view Page() {
     <aside>
       <section class="brief">
         <p class="eyebrow">"Route {game.level_number + 1} · {game.level.leak.label}"</p>
-        <h2>{game.level.title}</h2>
+        <div class="heading">
+          <h2>{game.level.title}</h2>
+          <span id="par" title="The miller's count, which earns a star">
+            <Icon name={icons.star} role="img" aria-label="A star for"/>
+            {game.level.par().with_noun("pail", "pails")}
+          </span>
+        </div>
         <p class="story">{game.level.story}</p>
         <Route voyage={game.voyage}/>
         <Chart log={game.log}/>
@@ -55,6 +61,7 @@ view Page() {
 view Masthead() {
   <header>
     <h1>"The " <em>"Undecided"</em> " Waterwheel"</h1>
+    <p class="tagline">"Throw water, turn the wheel, wind the ferry."</p>
     <span id="stars" title="Stars earned">
       <Icon name={icons.star} role="img" aria-label="Stars"/>
       "{progress.best.stars()} of {levels.size}"

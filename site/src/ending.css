@@ -18,6 +18,7 @@ p { margin: 0; color: var(--mist); font-size: 0.9rem; }
 .medal { width: 2.2rem; height: 2.2rem; color: var(--mint); }
 .medal.gold { color: var(--lantern); fill: var(--lantern); }
 .buttons { display: flex; flex-wrap: wrap; justify-content: center; gap: 0.4rem; margin-top: 0.4rem; }
+button:not(.primary) { background: #2d3860; }
 
 @media (prefers-reduced-motion: no-preference) {
   .ending { animation: arrive 0.5s ease-out; }

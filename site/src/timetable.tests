@@ -18,6 +18,7 @@ test "choosing a route drops the voyage that's under way, and starts that one" {
   expect tab.count(css("dialog")) == 0 and ferry_x(tab) == 600.0
   expect text_of(tab, ".eyebrow") == "Route 8 · Gushing leaks"
     and text_of(tab, "#pails") == "3 left"
+  expect text_of(tab, "#par") == "3 pails"
   expect text_of(tab, ".route .name") == "Chapel Stairs | Otter Inn | Bakery"
   expect tab.count(css(".route li:last-child [aria-label=counterclockwise]")) == 1
   expect tab.count(css(".route [aria-label=clockwise]")) == 2

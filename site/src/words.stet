@@ -36,7 +36,7 @@ fn advice(voyage: Voyage, is_holding: Bool, is_watching: Bool) -> Text {
   match voyage.stage() {
     _ if is_watching => "The miller is making for {next.title}."
     :waiting if voyage.pails_thrown() == 0 =>
-      "Aim until the line on the water bends inside the lit lane, then throw."
+      "Drag over the wheel until the dotted line turns in the lit lane, then let go."
     :waiting => "The wheel is at rest. Throw again for {next.title}."
     :stranded => "The pails are gone, and the wheel has stopped."
     _ if is_holding and voyage.pails_left == 0 => "Time stands still."

@@ -8,6 +8,7 @@ figcaption { display: flex; gap: 0.7rem; margin: 0; color: var(--mist); font-siz
 
 .paper { position: relative; flex: 1; min-height: 3rem; overflow: hidden; border-radius: 8px; background: var(--night); }
 .paper > svg { position: absolute; top: 8px; width: 100%; height: calc(100% - 16px); }
+.paper p { position: absolute; inset: 0; display: grid; place-items: center; margin: 0; color: var(--mist); font: italic 0.9rem var(--font-heading); }
 svg { overflow: visible; }
 rect { fill: #ffffff0a; }
 circle { fill: var(--tint); }

@@ -22,6 +22,7 @@ pub view Chart(log: Logbook) {
       <span class="key call">"call"</span>
     </figcaption>
     <div class="paper">
+      if log.throws.is_empty() { <p>"The ferry's track will be drawn here."</p> }
       <svg role="img" aria-label="The ferry's track so far">
         for landing in Landing.all {
           <rect

@@ -6,8 +6,10 @@ with test_tabs
 test "the logbook's line ends where the ferry is, and marks the throw and the call" {
   tab = open_game()
   expect text_of(tab, "#logged") == "Logbook, 0 s" and tab.count(css(".paper circle")) == 0
+  expect tab.count(css(".paper p")) == 1
   throw_at(tab, 640, 160)
   wait(3s)
+  expect tab.count(css(".paper p")) == 0
 
   // The chart is 28 meters wide, which is from 40 to 1,160 in the picture, and 15 seconds deep.
   track = numbers_in(tab, ".track", "d")

@@ -23,6 +23,8 @@ pub const turn = 40_000_000
 // The sine of the angle times the length. It's Bhaskara's approximation, which needs only whole
 // numbers, and is off by less than a five-hundredth of the length.
 pub fn sine_times(length: Int, angle: Int) -> Int {
+  claim result.abs() <= length.abs()
+
   half = turn / 2
   around = angle.floor_mod(turn)
 

@@ -67,6 +67,14 @@ spec fn is_call(before: Voyage, after: Voyage) -> Bool {
 // Runs for one tick.
 pub fn Voyage.advance(edit self) {
   claim @calls == old @calls + (if is_call(old self, self) { 1 } else { 0 })
+
+  // The player is never robbed: a ferry that stops or turns round beside its landing has called.
+  claim if old @next_landing() is some(next)
+      and next.is_beside(@ferry())
+      and (old @wheel.speed) * @wheel.speed <= 0 {
+    @calls == old @calls + 1
+  }
+
   claim @route == old @route and @pails_left == old @pails_left
 
   (from, mouths) = (@ferry(), @wheel.mouths())

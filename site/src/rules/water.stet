@@ -1,11 +1,10 @@
 // All the water that there is. Each drop is in flight, in a bucket or in the pond.
 import ./pail { Aim, Drop, pailful }
 import ./space { Point, pixel }
-import ./wheel { bucket_count }
+import ./wheel { bucket_capacity, bucket_count }
 
 pub const drop_count = 300
 
-pub const bucket_capacity = 40
 pub const bucket_width = 54 * pixel
 pub const bucket_depth = 40 * pixel
 

@@ -2,6 +2,7 @@
 import ./space { Point, at_pixel, pixel, sine_times, turn }
 
 pub const bucket_count = 10
+pub const bucket_capacity = 40
 pub const hub = at_pixel(600, 290)
 pub const radius = 150 * pixel
 
@@ -31,6 +32,7 @@ pub fn Wheel.new() -> Wheel {
 // buckets hang freely, so their mouths always face up.
 pub fn Wheel.mouths(self) -> List<Point> {
   claim result.size == bucket_count
+  claim every mouth in result { (mouth.x - hub.x).abs() <= radius }
 
   spacing = turn / bucket_count
   List.filled_by(bucket_count, bucket => on_rim(@turning + bucket * spacing + spacing / 2))
@@ -40,12 +42,24 @@ fn on_rim(angle: Int) -> Point {
   Point { x: hub.x + sine_times(radius, angle), y: hub.y - sine_times(radius, angle + turn / 4) }
 }
 
+spec fn are_possible(loads: [Int]) -> Bool { loads.all(load => 0 <= load <= bucket_capacity) }
+
 // Runs for one tick, with the given number of drops in each bucket.
 pub fn Wheel.advance(edit self, loads: [Int]) {
   require loads.size == bucket_count
 
+  // Only the end of the rope can turn the wheel round with a jolt.
+  claim if (old @speed) * @speed <= 0 and @turning.abs() < most_turning and are_possible(loads) {
+    (@turning - old @turning).abs() <= bucket_count * bucket_capacity * radius / inertia
+  }
+
   var torque = 0
-  for bucket, mouth in @mouths() { torque += loads[bucket] * (mouth.x - hub.x) }
+  for bucket, mouth in @mouths() {
+    invariant if are_possible(loads) { torque.abs() <= bucket * bucket_capacity * radius }
+
+    torque += loads[bucket] * (mouth.x - hub.x)
+  }
+
   @speed = slowed(@speed + torque / inertia)
 
   wanted = @turning + @speed

@@ -1,7 +1,7 @@
 // The wheel, its frame and its buckets.
 import ../rules/space { Point }
-import ../rules/water { bucket_capacity, bucket_depth, bucket_width }
-import ../rules/wheel { Wheel, bucket_count, hub, radius }
+import ../rules/water { bucket_depth, bucket_width }
+import ../rules/wheel { Wheel, bucket_capacity, bucket_count, hub, radius }
 import ./units { coordinates, degrees, pixels }
 
 pub view Waterwheel(wheel: Wheel, loads: [Int]) {

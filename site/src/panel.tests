@@ -49,3 +49,18 @@ test "a call is ticked off, announced, and puts a passenger aboard" {
   expect text_of(tab, ".route .done .name") == "Chapel Stairs" and tab.count(css(".passenger")) == 1
   expect text_of(tab, "#commentary") == "Called at Chapel Stairs. That's the whole route."
 }
+
+test "the water that's drawn in the buckets is the water that's counted there" {
+  tab = open_game()
+  throw_at(tab, 650, 150)
+  wait(1800ms)
+
+  // A bucket is 40 units deep and holds 40 drops. A load's surface is the fifth number in its path.
+  var drawn = 0.0
+  for place in 1..=10 {
+    load = ".bucket:nth-child({place} of .bucket) .load"
+    if tab.count(css(load)) == 1 { drawn += 40.0 - numbers_in(tab, load, "d")[4] }
+  }
+
+  expect drawn > 30.0 and drawn == first_number(tab, "li.buckets")
+}

@@ -96,3 +96,15 @@ test "water that misses makes ripples where it falls" {
   expect tab.count(css(".ripple")) == 40
   expect 280.0 < numbers_in(tab, ".ripple:last-of-type", "cx")[0] < 380.0
 }
+
+test "a forecast made partway along numbers its calls by their places on the route" {
+  tab = open_game()
+  tab.click("Routes")
+  tab.click("Second Thoughts")
+  throw_at(tab, 530, 120)
+  wait(7s)
+  expect tab.texts(css(".jetty.next .title")) == ["Bakery"]
+  point_at(tab, 310, 450)
+  tab.pointer_down()
+  expect tab.texts(css(".forecast .call")) == ["2"]
+}

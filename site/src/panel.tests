@@ -62,5 +62,7 @@ test "the water that's drawn in the buckets is the water that's counted there" {
     if tab.count(css(load)) == 1 { drawn += 40.0 - numbers_in(tab, load, "d")[4] }
   }
 
+  // The throw was aimed at the first bucket, which is just right of the top.
+  expect numbers_in(tab, ".bucket:nth-child(1 of .bucket) .load", "d")[4] < 15.0
   expect drawn > 30.0 and drawn == first_number(tab, "li.buckets")
 }

@@ -45,6 +45,12 @@ test "a click on a landing throws nothing" {
   expect drops_drawn(tab) == 0 and tab.count(css(".pail")) == 3
 }
 
+test "the right button throws nothing" {
+  tab = open_game()
+  tab.right_click(css("#stage svg"))
+  expect drops_drawn(tab) == 0
+}
+
 test "letting go over the pond or off the picture puts the pail down" {
   (x, y) = each((600, 650), (600, -10))
   tab = open_game()

@@ -6,7 +6,14 @@ import ./levels { Level, levels }
 pub type Award = unfinished | finished | starred
 
 pub fn award_for(level: Level, pails: Int) -> Award {
+  claim result != :unfinished and (result == :starred) == (pails <= level.tosses.size)
+
   if pails <= level.par() { :starred } else { :finished }
+}
+
+pub proof fn saving_a_pail_never_costs_the_star(level: Level, fewer: Int, more: Int) {
+  require fewer <= more
+  claim if award_for(level, more) == :starred { award_for(level, fewer) == :starred }
 }
 
 // The fewest pails that each route has been finished with, by its title.
@@ -16,14 +23,23 @@ pub Record is Json
 pub fn Record.note(edit self, title: Str, pails: Int) {
   // A result is kept only if it's the first or the best, and no other route's is touched.
   claim @fewest_pails.get(title) == min(pails, (old @fewest_pails).get(title) else pails)
-  claim every other, best in old @fewest_pails {
-    other == title or @fewest_pails.get(other) == best
+  claim every other: Text {
+    other == title or @fewest_pails.get(other) == (old @fewest_pails).get(other)
+  }
+
+  // Playing a route again, however badly, never loses a star.
+  claim every level: Level {
+    if old @award(level) == :starred { @award(level) == :starred }
   }
 
   @fewest_pails[title] = min(pails, @fewest_pails.get(title) else pails)
 }
 
 pub fn Record.award(self, level: Level) -> Award {
+  claim (result == :unfinished) == not @fewest_pails.has(level.title)
+  claim (result == :starred)
+    == (@fewest_pails.get(level.title) is some(pails) and pails <= level.tosses.size)
+
   award_for(level, @fewest_pails.get(level.title) else return :unfinished)
 }
 

@@ -1,0 +1,34 @@
+const evensong = levels[0]
+
+// The miller needs three pails for this one.
+const wedding = levels[7]
+
+expect [1, 2, 3].map(pails => award_for(evensong, pails)) == [:starred, :finished, :finished]
+
+test "beating the miller earns the star too" {
+  var record = Record {}
+  record.note(wedding.title, 2)
+  expect award_for(wedding, 2) == :starred and record.award(wedding) == :starred
+}
+
+test "only the starred routes are counted, and only those that are still on the timetable" {
+  var record = Record {}
+  record.note(evensong.title, 2)
+  record.note(wedding.title, 3)
+  record.note(levels[11].title, 1)
+  record.note("A Route That Was Dropped", 1)
+  expect record.stars() == 2
+}
+
+test "the page opens at the first route that isn't finished, or at the start once they all are" {
+  var record = Record {}
+  record.note(wedding.title, 3)
+  for number in 0..7 {
+    expect record.first_unfinished() == number
+    record.note(levels[number].title, 3)
+  }
+
+  expect record.first_unfinished() == 8
+  for level in levels { record.note(level.title, 3) }
+  expect record.first_unfinished() == 0
+}

@@ -30,13 +30,34 @@ pub type Logbook {
   pub readonly calls: List<Fix> = [],
   pub readonly news: News = :nothing,
 }
+  // The calls on record are the voyage's latest ones, each made beside its own landing.
+  claim @calls.size <= @voyage.calls
+  claim every number, call in @calls {
+    landing = @voyage.route[@voyage.calls - @calls.size + number]
+    (call.ferry - landing.meters * meter).abs() <= meter
+  }
 
 // Starts a record from wherever the voyage has got to.
-pub fn Logbook.new(take voyage: Voyage) -> Logbook { Logbook { track: [fix_of(voyage)], voyage } }
+pub fn Logbook.new(take voyage: Voyage) -> Logbook {
+  claim identical(result.voyage, voyage) and result.track == [fix_at(voyage)]
+  claim result.throws.is_empty() and result.calls.is_empty()
+
+  Logbook { track: [fix_of(voyage)], voyage }
+}
+
+spec fn fix_at(voyage: Voyage) -> Fix { Fix { tick: voyage.tick, ferry: voyage.wheel.turning } }
 
 fn fix_of(voyage: Voyage) -> Fix { Fix { tick: voyage.tick, ferry: voyage.ferry() } }
 
 pub fn Logbook.throw(edit self, aim: Aim) {
+  claim identical(@voyage, (old @voyage).thrown(aim))
+  claim @calls == old @calls and @track == old @track
+  claim if old @voyage.can_throw() {
+    @throws == old @throws + [Throw { fix: fix_at(@voyage), aim }]
+  } else {
+    identical(self, old self)
+  }
+
   if not @voyage.throw(aim) { return }
   @throws.push(Throw { fix: fix_of(@voyage), aim })
   @news = :nothing
@@ -44,6 +65,16 @@ pub fn Logbook.throw(edit self, aim: Aim) {
 
 // The record ends with the last call, though the wheel runs on.
 pub fn Logbook.advance(edit self) {
+  claim (old @voyage).advanced() == @voyage and @throws == old @throws
+  claim @track == old @track or @track == old @track + [fix_at(@voyage)]
+
+  // Each call is written down and announced, and none that wasn't made.
+  claim if @voyage.calls > old @voyage.calls {
+    @calls == old @calls + [fix_at(@voyage)] and @news == :called(@voyage.route[old @voyage.calls])
+  } else {
+    @calls == old @calls and (@news == old @news or @news is not :called(_))
+  }
+
   (next, from, speed) = (@voyage.next_landing(), @voyage.ferry(), @voyage.wheel.speed)
   calls = @voyage.calls
   @voyage.advance()
@@ -71,10 +102,32 @@ fn miss_at(landing: Landing, from: Int, speed: Int, now: Voyage) -> News? {
   if (offset > 0) == (speed > 0) { :overshot(landing, gap) } else { :fell_short(landing, gap) }
 }
 
+// Whether each place and each call on record is one that comes of sailing on from the start.
+spec fn Logbook.is_true_to(self, start: Voyage) -> Bool {
+  @calls.size == @voyage.calls - start.calls
+    and every fix in @track + @calls {
+      start.after(fix.tick - start.tick) is some(then) and then.ferry() == fix.ferry
+    }
+    and every number, call in @calls {
+      start.after(call.tick - start.tick - 1)?.calls == start.calls + number
+        and start.after(call.tick - start.tick)?.calls == start.calls + number + 1
+    }
+}
+
 // The record of what would happen in the ten seconds after this throw. It runs the real rules.
 pub fn forecast(voyage: Voyage, aim: Aim) -> Logbook {
+  spec start = voyage.thrown(aim)
+  claim start.after(10 * ticks_a_second) == result.voyage and result.is_true_to(start)
+
   var future = Logbook(voyage)
   future.throw(aim)
-  for _ in 0..forecast_ticks { future.advance() }
+  for ticks in 0..forecast_ticks {
+    invariant start.after(ticks) == future.voyage
+    invariant future.voyage.tick == start.tick + ticks and future.is_true_to(start)
+
+    future.advance()
+    prove start.after(ticks + 1) == future.voyage
+  }
+
   future
 }

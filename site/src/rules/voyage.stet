@@ -75,11 +75,30 @@ pub fn Voyage.advance(edit self) {
     @calls == old @calls + 1
   }
 
-  claim @route == old @route and @pails_left == old @pails_left
+  claim @route == old @route and @leak == old @leak and @pails_left == old @pails_left
+  claim @tick == old @tick + 1
 
   (from, mouths) = (@ferry(), @wheel.mouths())
   @wheel.advance(@water.loads())
   @water.advance(@leak, mouths, @wheel.mouths())
   if @next_landing() is some(landing) and landing.is_called_at(from, @ferry()) { @calls += 1 }
   @tick += 1
+}
+
+// The rest are for claims about the code that drives a voyage.
+pub spec fn Voyage.thrown(self, aim: Aim) -> Voyage {
+  var voyage = self
+  _ = voyage.throw(aim)
+  voyage
+}
+
+// To a proof, this is none if the tick doesn't return, which is what lets `after` repeat it.
+pub fn Voyage.advanced(self) -> Voyage? {
+  var voyage = copy self
+  voyage.advance()
+  voyage
+}
+
+pub spec fn Voyage.after(self, ticks: Int) -> Voyage? {
+  if ticks <= 0 { self } else { (try @after(ticks - 1)).advanced() }
 }

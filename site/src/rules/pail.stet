@@ -32,8 +32,21 @@ pub data Drop { at: Point, velocity: Point }
 
 pub fn Drop.is_in_pond(self) -> Bool { @at.y >= pond_surface }
 
+pub spec fn Drop.next_x(self) -> Int { @at.x + @velocity.x }
+pub spec fn Drop.next_y(self) -> Int { @at.y + @velocity.y + gravity }
+
+// Whether this is the earlier drop a tick later, with nothing but gravity acting on it.
+pub spec fn Drop.follows(self, earlier: Drop) -> Bool {
+  @at.x == earlier.next_x()
+    and @at.y == earlier.next_y()
+    and @velocity.x == earlier.velocity.x
+    and @velocity.y == earlier.velocity.y + gravity
+}
+
 // The same drop, one tick later.
 pub fn Drop.flown(self) -> Drop {
+  claim result.follows(self)
+
   velocity = Point { x: @velocity.x, y: @velocity.y + gravity }
   Drop { at: @at.plus(velocity), velocity }
 }
@@ -55,7 +68,7 @@ const scatter = List.filled_by(pailful, number => {
 })
 
 pub fn Aim.spray(self) -> List<Drop> {
-  claim result.size == pailful
+  claim result.size == pailful and every drop in result { drop.at == hand }
 
   middle = @middle_drop()
   List.filled_by(pailful, number => Drop {

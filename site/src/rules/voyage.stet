@@ -1,5 +1,6 @@
 // One try at a route: the wheel, the water, the pails that are left, and the calls made so far.
 import ./ferry { Landing }
+import ./flow { Sweep }
 import ./pail { Aim, pailful }
 import ./space { meter, ticks_a_second }
 import ./water { Leak, Water }
@@ -49,6 +50,9 @@ pub fn Voyage.throw(edit self, aim: Aim) -> Bool {
 
   // A throw moves nothing but water.
   claim identical(self, Voyage { ..old self, water: @water, pails_left: @pails_left })
+  claim if result {
+    @water.flight == old @water.flight + aim.spray() and @water.buckets == old @water.buckets
+  }
 
   if not @can_throw() { return false }
   @water.throw(aim)
@@ -77,6 +81,7 @@ pub fn Voyage.advance(edit self) {
 
   claim @route == old @route and @leak == old @leak and @pails_left == old @pails_left
   claim @tick == old @tick + 1
+  claim Sweep { before: old @wheel.mouths(), after: @wheel.mouths() }.leads(old @water, @water)
 
   (from, mouths) = (@ferry(), @wheel.mouths())
   @wheel.advance(@water.loads())

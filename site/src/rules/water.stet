@@ -1,4 +1,5 @@
 // All the water that there is. Each drop is in flight, in a bucket or in the pond.
+import ./flow { Sweep }
 import ./pail { Aim, Drop, pailful }
 import ./space { Point, pixel }
 import ./wheel { bucket_capacity, bucket_count }
@@ -41,6 +42,7 @@ pub fn Water.is_settled(self) -> Bool { @pond == drop_count }
 pub fn Water.throw(edit self, aim: Aim) {
   require @pond >= pailful
   claim @pond == old @pond - pailful and @flight.size == old @flight.size + pailful
+  claim @flight == old @flight + aim.spray() and @buckets == old @buckets
 
   @flight.append(aim.spray())
   @pond -= pailful
@@ -49,10 +51,13 @@ pub fn Water.throw(edit self, aim: Aim) {
 // Runs for one tick, in which the buckets' mouths have moved from `before` to `after`.
 pub fn Water.advance(edit self, leak: Leak, before: [Point], after: [Point]) {
   require before.size == bucket_count and after.size == bucket_count
-  claim @pond >= old @pond
+  claim @pond >= old @pond and Sweep { before, after }.leads(old self, self)
 
   @fly(before, after)
+  spec flown = self
   for number in 0..bucket_count {
+    invariant Sweep { before, after }.has_leaked(number, flown, self)
+
     hole = after[number].plus(Point { y: bucket_depth })
     @seep(number, leak, Drop { at: hole, velocity: after[number].minus(before[number]) })
   }
@@ -60,12 +65,13 @@ pub fn Water.advance(edit self, leak: Leak, before: [Point], after: [Point]) {
 
 fn Water.fly(edit self, before: [Point], after: [Point]) {
   require before.size == bucket_count and after.size == bucket_count
-  claim @pond >= old @pond
+  claim @pond >= old @pond and Sweep { before, after }.has_flown(old @flight, old self, self)
 
   airborne = replace(edit @flight, [])
   for done, drop in airborne {
     invariant @flight.size + @buckets.sum(bucket => bucket.drops) + @pond
       == drop_count - (airborne.size - done)
+    invariant Sweep { before, after }.has_flown(airborne[..done], old self, self)
 
     flown = drop.flown()
     entered = mouth_entered(drop.at, flown.at, before, after)
@@ -96,6 +102,12 @@ fn mouth_entered(from: Point, to: Point, before: [Point], after: [Point]) -> Int
 fn Water.seep(edit self, number: Int, leak: Leak, drip: Drop) {
   require 0 <= number < bucket_count
   claim @pond == old @pond
+  claim every other in 0..bucket_count { other == number or @buckets[other] == old @buckets[other] }
+  claim if @buckets[number].drops == old @buckets[number].drops {
+    @flight == old @flight
+  } else {
+    @buckets[number].drops == old @buckets[number].drops - 1 and @flight == old @flight + [drip]
+  }
 
   edit bucket = @buckets[number]
   if bucket.drops == 0 { return }

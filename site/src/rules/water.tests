@@ -6,6 +6,9 @@ fn mouths_at(first: [Point]) -> List<Point> {
 }
 
 fn water_with(take flight: List<Drop>, loads: [Int] = []) -> Water {
+  require loads.size <= bucket_count and loads.all(load => 0 <= load <= bucket_capacity)
+  require flight.size + loads.sum() <= drop_count
+
   buckets = List.filled_by(bucket_count, number => Bucket { drops: loads.get(number) else 0 })
   pond = drop_count - flight.size - loads.sum()
   Water { flight, buckets, pond }

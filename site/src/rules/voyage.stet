@@ -4,7 +4,7 @@ import ./flow { Sweep }
 import ./pail { Aim, pailful }
 import ./space { meter, ticks_a_second }
 import ./water { Leak, Water }
-import ./wheel { Wheel }
+import ./wheel { Wheel, pull_of }
 
 pub const pail_count = 3
 
@@ -23,9 +23,23 @@ pub type Voyage {
   claim 0 <= @calls <= @route.size and 0 <= @pails_left <= pail_count
   // There's always enough in the pond to fill the pails that are left.
   claim @water.pond >= @pails_left * pailful
+  // Nothing happens until a pail is thrown.
+  claim if @pails_left == pail_count { @is_still() and @wheel.turning == 0 and @calls == 0 }
+  // A ferry that's at rest is owed no call, unless its route names one landing twice in a row.
+  claim if @wheel.speed == 0 and @next_landing() is some(next) and next.is_beside(@ferry()) {
+    @calls > 0 and @route[@calls - 1] == next
+  }
+  // No method, now or later, changes the route, gives a pail back, or makes a call that isn't one.
+  claim every method {
+    @route == old @route
+      and @leak == old @leak
+      and @pails_left <= old @pails_left
+      and (@calls == old @calls or (@calls == old @calls + 1 and is_call(old self, self)))
+  }
 
 pub fn Voyage.new(take route: List<Landing>, leak: Leak) -> Voyage {
   claim result.calls == 0 and result.pails_left == 3 and result.ferry() == 0
+  claim result.route == route and result.leak == leak and result.tick == 0
 
   Voyage { route, leak, wheel: Wheel(), water: Water() }
 }
@@ -38,6 +52,16 @@ pub fn Voyage.is_still(self) -> Bool { @wheel.speed == 0 and @water.is_settled()
 pub fn Voyage.can_throw(self) -> Bool { @pails_left > 0 and not @is_finished() }
 
 pub fn Voyage.stage(self) -> Stage {
+  claim (result == :finished) == (@calls == @route.size)
+
+  // The player isn't told that it's over while there's a pail to throw or anything is moving.
+  claim (result == :stranded)
+    == (@calls < @route.size
+      and @pails_left == 0
+      and @wheel.speed == 0
+      and @water.flight.is_empty()
+      and @water.buckets.all(bucket => bucket.drops == 0))
+
   if @is_finished() { return :finished }
   if not @is_still() { return :under_way }
   if @pails_left > 0 { :waiting } else { :stranded }
@@ -73,20 +97,26 @@ pub fn Voyage.advance(edit self) {
   claim @calls == old @calls + (if is_call(old self, self) { 1 } else { 0 })
 
   // The player is never robbed: a ferry that stops or turns round beside its landing has called.
-  claim if old @next_landing() is some(next)
-      and next.is_beside(@ferry())
+  claim if old @next_landing() is some(landing)
+      and landing.is_beside(@ferry())
       and (old @wheel.speed) * @wheel.speed <= 0 {
     @calls == old @calls + 1
   }
 
-  claim @route == old @route and @leak == old @leak and @pails_left == old @pails_left
-  claim @tick == old @tick + 1
+  // Once all is still it stays so, which is why the page may stop its clock then.
+  claim if old @is_still() { @is_still() and @ferry() == old @ferry() }
+  claim if old @is_still() and every stop in 1..@route.size { @route[stop] != @route[stop - 1] } {
+    @calls == old @calls
+  }
+
+  claim @pails_left == old @pails_left and @tick == old @tick + 1
+  claim @wheel.follows(old @wheel, pull_of(old @water.loads(), old @wheel.mouths()))
   claim Sweep { before: old @wheel.mouths(), after: @wheel.mouths() }.leads(old @water, @water)
 
-  (from, mouths) = (@ferry(), @wheel.mouths())
+  (next, from, mouths) = (@next_landing(), @ferry(), @wheel.mouths())
   @wheel.advance(@water.loads())
   @water.advance(@leak, mouths, @wheel.mouths())
-  if @next_landing() is some(landing) and landing.is_called_at(from, @ferry()) { @calls += 1 }
+  if next is some(landing) and landing.is_called_at(from, ferry.position(@wheel)) { @calls += 1 }
   @tick += 1
 }
 

@@ -36,7 +36,12 @@ pub fn Water.new() -> Water {
 
 pub fn Water.loads(self) -> List<Int> { @buckets.map(bucket => bucket.drops) }
 pub fn Water.in_buckets(self) -> Int { @buckets.sum(bucket => bucket.drops) }
-pub fn Water.is_settled(self) -> Bool { @pond == drop_count }
+
+pub fn Water.is_settled(self) -> Bool {
+  claim result == (@flight.is_empty() and @buckets.all(bucket => bucket.drops == 0))
+
+  @pond == drop_count
+}
 
 // Dips a pailful out of the pond, and throws it.
 pub fn Water.throw(edit self, aim: Aim) {

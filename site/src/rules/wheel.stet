@@ -44,9 +44,31 @@ fn on_rim(angle: Int) -> Point {
 
 spec fn are_possible(loads: [Int]) -> Bool { loads.all(load => 0 <= load <= bucket_capacity) }
 
+// How hard the water pulls the wheel clockwise: each load times how far right of the hub it hangs.
+pub spec fn pull_of(loads: [Int], mouths: [Point]) -> Int {
+  require loads.size <= mouths.size
+
+  range_list(0, loads.size).sum(bucket => loads[bucket] * (mouths[bucket].x - hub.x))
+}
+
+// Whether the wheel has turned for one tick as this pull allows. Unless the rope has run out, it
+// has moved by its speed, and has gathered speed only in the direction of the pull.
+pub spec fn Wheel.follows(self, was: Wheel, pull: Int) -> Bool {
+  (@turning - was.turning).abs() <= was.speed.abs() + pull.abs() / inertia
+    and if @turning.abs() < most_turning {
+      @turning == was.turning + @speed
+        and (pull > 0 or @speed <= max(was.speed, 0))
+        and (pull < 0 or @speed >= min(was.speed, 0))
+    }
+}
+
 // Runs for one tick, with the given number of drops in each bucket.
 pub fn Wheel.advance(edit self, loads: [Int]) {
   require loads.size == bucket_count
+  claim @follows(old self, pull_of(loads, (old self).mouths()))
+
+  // With no water on it, the wheel can only slow down.
+  claim if loads.all(load => load == 0) { @speed == 0 or @speed.abs() < old @speed.abs() }
 
   // Only the end of the rope can turn the wheel round with a jolt.
   claim if (old @speed) * @speed <= 0 and @turning.abs() < most_turning and are_possible(loads) {
@@ -56,6 +78,8 @@ pub fn Wheel.advance(edit self, loads: [Int]) {
   var torque = 0
   for bucket, mouth in @mouths() {
     invariant if are_possible(loads) { torque.abs() <= bucket * bucket_capacity * radius }
+    invariant torque == pull_of(loads[..bucket], @mouths())
+    invariant if loads.all(load => load == 0) { torque == 0 }
 
     torque += loads[bucket] * (mouth.x - hub.x)
   }

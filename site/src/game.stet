@@ -1,10 +1,9 @@
 // The game that's being played, and the clock that runs it.
-import extra/undo
 import ./progress
 import ./ripples
 import ./rules/levels { levels }
-import ./rules/logbook { Logbook }
 import ./rules/pail { Aim, pailful }
+import ./rules/play { Play }
 import ./rules/space { ticks_a_second }
 import ./sound
 
@@ -15,27 +14,22 @@ const millers_pause = 1500ms
 // pointer is astray if it has been dragged to where letting go won't throw.
 pub type Hold = lowered | paused | by_pointer(id: Int, is_astray: Bool)
 
-pub var level_number = progress.best.first_unfinished()
-pub var log = Logbook(levels[@level_number].voyage())
+var play = Play(progress.best.first_unfinished())
 pub var aim = Aim { x: 540, y: 130 }
 pub var hold = Hold.lowered
 pub var is_hurrying = false
 
-// Whether the miller is showing how it's done. The player can't throw then, and nothing is
-// recorded.
-pub var is_watching = false
-
 // An aim to mark in the picture, to help with the next throw.
 pub var earlier_aim: Aim? = none
 
-// The logbook as it was just before each throw.
-var history = undo.History<Logbook>.new()
-
+pub live level_number = @play.level_number
+pub live is_watching = @play.is_watching
+pub live log = @play.log
 pub live level = levels[@level_number]
-pub live voyage = @log.voyage
+pub live voyage = @play.log.voyage
 pub live is_holding = @hold != :lowered
-pub live can_throw = @voyage.can_throw() and not @is_watching
-pub live can_take_back = @voyage.pails_thrown() > 0 and not @is_watching
+pub live can_throw = @play.can_throw()
+pub live can_take_back = @play.can_take_back()
 pub live can_start_over = @voyage.pails_thrown() > 0 or @is_watching
 pub live has_next_level = @level_number + 1 < levels.size
 pub live can_pause = @voyage.stage() == :under_way
@@ -47,18 +41,15 @@ live is_aiming = @can_throw and match @hold {
   :by_pointer(_, is_astray) => not is_astray
 }
 
-live millers_aim = if @is_watching { @level.due_aim(@log.voyage) } else { none }
+live millers_aim = @play.millers_aim()
 pub live shown_aim: Aim? = if @is_aiming { @aim } else { @millers_aim }
 
 // The clock also stops when nothing is moving, so a page that's left open does no work.
-live is_running = not @is_holding and not @log.voyage.is_still() and @millers_aim is none
+live is_running = not @is_holding and not @play.log.voyage.is_still() and @millers_aim is none
 
-pub fn start(number: Int) {
-  @level_number = number
-  @log = Logbook(levels[number].voyage())
-  @history.clear()
+pub fn start(number: Int, is_watching: Bool = false) {
+  @play = Play(number, is_watching: is_watching)
   @hold = :lowered
-  @is_watching = false
   @earlier_aim = none
 }
 
@@ -68,10 +59,7 @@ pub fn start_over() {
   @earlier_aim = first_aim
 }
 
-pub fn watch_miller() {
-  start(@level_number)
-  @is_watching = true
-}
+pub fn watch_miller() { start(@level_number, is_watching: true) }
 
 pub fn start_next() {
   if @has_next_level { start(@level_number + 1) }
@@ -102,41 +90,37 @@ pub fn toggle_pause() {
 pub fn toggle_hurry() { @is_hurrying = not @is_hurrying }
 
 pub fn throw() {
-  if @can_throw { let_fly(@aim) }
+  if @play.throw(@aim) { follow_through() }
 }
 
-fn let_fly(target: Aim) {
+fn follow_through() {
   lower_pail()
   @earlier_aim = none
-  @history.record(@log)
-  @log.throw(target)
   sound.play(:slosh)
 }
 
 // Goes back to the moment of the latest throw, and waits there.
 pub fn take_back() {
-  if @is_watching { return }
-  @aim = @log.throws.last()?.aim else return
+  @aim = @play.take_back() else return
   @earlier_aim = @aim
-  @history.undo(edit @log)
   lower_pail()
   pause()
 }
 
 fn tick() {
-  (calls, held) = (@log.voyage.calls, @log.voyage.water.in_buckets())
-  ripples.add_for(@log.voyage.water)
-  @log.advance()
-  if @log.voyage.water.in_buckets() > held { sound.play(:plink(F64(held) / F64(pailful))) }
-  if @log.voyage.calls == calls { return }
+  (calls, held) = (@play.log.voyage.calls, @play.log.voyage.water.in_buckets())
+  ripples.add_for(@play.log.voyage.water)
+  @play.advance()
+  if @play.log.voyage.water.in_buckets() > held { sound.play(:plink(F64(held) / F64(pailful))) }
+  if @play.log.voyage.calls == calls { return }
   sound.play(:bell(calls))
-  if @log.voyage.is_finished() { finish() }
+  if @play.log.voyage.is_finished() { finish() }
 }
 
 fn finish() {
   sound.play(:peal)
   if not @is_watching {
-    progress.note_finish(@level.title, @log.voyage.pails_thrown())
+    progress.note_finish(@level.title, @play.log.voyage.pails_thrown())
   }
 }
 
@@ -152,7 +136,7 @@ task millers_throw {
   run while @millers_aim is not none and not @is_holding
 
   await sleep(millers_pause)
-  let_fly(@millers_aim else return)
+  if @play.throw_for_miller() { follow_through() }
 }
 
 task run_the_wheel {

@@ -7,6 +7,7 @@ import ./keys
 import ./panel { Instruments, Route }
 import ./progress
 import ./rules/levels { levels }
+import ./rules/play { Play }
 import ./sound
 import ./speaker { Speaker, WebSpeaker }
 import ./stage { Stage }
@@ -14,6 +15,17 @@ import ./timetable { Timetable }
 import ./words
 
 with Speaker = WebSpeaker {}
+
+// These cover every handler and task. Only a route that the player has finished is ever noted, so
+// watching the miller never changes the record, and nothing else is saved but the sound setting.
+claim before progress.note_finish(sailed) {
+  not sailed.is_watching and sailed.log.voyage.is_finished()
+}
+
+claim never uses Storage.set except [progress.note_finish, sound.toggle]
+
+// Nothing goes round the clock, which waits while the pail is held.
+claim never uses Play.advance except [game.tick]
 
 type Sheet = timetable | help
 

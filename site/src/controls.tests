@@ -1,7 +1,12 @@
-import test_tabs { css, wait }
+import test_tabs { BrowserTab, css, wait }
 import ./helpers { drops_drawn, ferry_x, numbers_in, open_game, point_at, text_of, throw_at }
 
 with test_tabs
+
+fn picture_of(tab: BrowserTab) -> (List<List<F64>>, Text) {
+  parts = [(".spray", "d"), (".track", "d"), (".wheel", "transform"), (".ferry", "transform")]
+  (parts.map(((part, name)) => numbers_in(tab, part, name)), text_of(tab, "dd, .drops li"))
+}
 
 test "before the first throw there's nothing to stop, take back or start over" {
   tab = open_game()
@@ -53,4 +58,22 @@ test "Take back returns to the moment of each throw in turn, and marks where it 
   expect numbers_in(tab, ".target", "transform") == [540.0, 130.0]
   throw_at(tab, 640, 160)
   expect tab.count(css(".earlier-aim")) == 0
+}
+
+test "Take back restores every drop, the chart and the calls, and the same throw plays out again" {
+  set_time_limit(120s)
+  tab = open_game()
+  tab.click("Routes")
+  tab.click("Second Thoughts")
+  throw_at(tab, 530, 120)
+  wait(3s)
+  moment = picture_of(tab)
+  for _ in 0..2 {
+    throw_at(tab, 310, 450)
+    wait(4s)
+    expect text_of(tab, ".route .done .name") == "Willow Wharf"
+    tab.click("Take back")
+    wait(1s)
+    expect picture_of(tab) == moment and tab.count(css(".route .done")) == 0
+  }
 }

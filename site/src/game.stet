@@ -101,6 +101,9 @@ fn follow_through() {
 
 // Goes back to the moment of the latest throw, and waits there.
 pub fn take_back() {
+  claim Play.take_back.calls.size == 1
+  claim Play.advance never called and Play.throw never called and Play.new never called
+
   @aim = @play.take_back() else return
   @earlier_aim = @aim
   lower_pail()
@@ -108,20 +111,26 @@ pub fn take_back() {
 }
 
 fn tick() {
+  // Time stands still while the pail is held, or Stop time is on.
+  proved require @hold == :lowered
+
   (calls, held) = (@play.log.voyage.calls, @play.log.voyage.water.in_buckets())
   ripples.add_for(@play.log.voyage.water)
   @play.advance()
   if @play.log.voyage.water.in_buckets() > held { sound.play(:plink(F64(held) / F64(pailful))) }
-  if @play.log.voyage.calls == calls { return }
-  sound.play(:bell(calls))
-  if @play.log.voyage.is_finished() { finish() }
+  if @play.log.voyage.calls > calls { mark_call(@play) }
 }
 
-fn finish() {
+fn mark_call(sailed: Play) {
+  // The player's last call is always noted.
+  claim sailed.is_watching
+    or not sailed.log.voyage.is_finished()
+    or progress.note_finish(sailed) called
+
+  sound.play(:bell(sailed.log.voyage.calls - 1))
+  if not sailed.log.voyage.is_finished() { return }
   sound.play(:peal)
-  if not @is_watching {
-    progress.note_finish(@level.title, @play.log.voyage.pails_thrown())
-  }
+  if not sailed.is_watching { progress.note_finish(sailed) }
 }
 
 // A button that's let go in another window is never reported.

@@ -44,3 +44,44 @@ test "a miller who is stopped while aiming never throws" {
   wait(2s)
   expect text_of(tab, "#pails") == "3 left" and tab.count(css("[aria-pressed=true]")) == 0
 }
+
+test "whatever is pressed meanwhile, the miller finishes and nothing is saved" {
+  set_time_limit(120s)
+  key = each("space", "left", "z", "p")
+  tab = open_game()
+  tab.click("Show me")
+  tab.focus(css("#stage"))
+
+  // These come before the miller's throw, as it's made, and while the wheel turns.
+  for _ in 0..6 {
+    tab.press(key)
+    wait(500ms)
+  }
+
+  tab.press("escape")
+  wait(8s)
+  expect tab.is_visible("That's the miller's way") and text_of(tab, "#pails") == "2 left"
+  expect tab.stored(:local, "record") is none
+}
+
+test "watching the miller leaves a worse result of the player's as it was" {
+  tab = open_game()
+  throw_at(tab, 310, 450)
+  throw_at(tab, 640, 160)
+  wait(6s)
+  saved = tab.stored(:local, "record")
+  expect saved == `{"fewest_pails":{"Evensong":2}}`
+  tab.click("Show me")
+  wait(8s)
+  expect tab.is_visible("That's the miller's way") and tab.stored(:local, "record") == saved
+}
+
+test "two tabs that are sailing at once keep each other's results" {
+  (first, second) = (open_game(), open_game())
+  second.click("Routes")
+  second.click("Second Thoughts")
+  throw_at(first, 640, 160)
+  throw_at(second, 530, 120)
+  wait(12s)
+  expect text_of(first, "#stars") == "2 of 12" and text_of(second, "#stars") == "2 of 12"
+}

@@ -1,6 +1,7 @@
 // The player's best results.
 import json { Json }
 import ./levels { Level, levels }
+import ./play { Play }
 
 // A star is for finishing with no more pails than the miller.
 pub type Award = unfinished | finished | starred
@@ -17,10 +18,35 @@ pub proof fn saving_a_pail_never_costs_the_star(level: Level, fewer: Int, more: 
 }
 
 // The fewest pails that each route has been finished with, by its title.
-pub data Record { fewest_pails: Map<Text, Int> = Map() }
+pub type Record { pub readonly fewest_pails: Map<Text, Int> = Map() }
 pub Record is Json
 
-pub fn Record.note(edit self, title: Str, pails: Int) {
+pub fn Record.new() -> Record {
+  claim result.fewest_pails.is_empty()
+
+  Record {}
+}
+
+// Whether this is the earlier record with the play's result noted. A play has a result only if the
+// player has made every call of its route.
+pub spec fn Record.has_noted(self, was: Record, play: Play) -> Bool {
+  (level, pails) = (levels[play.level_number], play.log.throws.size)
+  if play.is_watching or play.log.calls.size < level.route.size { return identical(self, was) }
+  @fewest_pails.get(level.title) == min(pails, was.fewest_pails.get(level.title) else pails)
+    and every other: Text {
+      other == level.title or @fewest_pails.get(other) == was.fewest_pails.get(other)
+    }
+}
+
+// This is the only way for other files to change a record.
+pub fn Record.note_finish(edit self, play: Play) {
+  claim @has_noted(old self, play)
+
+  if play.is_watching or not play.log.voyage.is_finished() { return }
+  @note(play.level().title, play.log.voyage.pails_thrown())
+}
+
+fn Record.note(edit self, title: Str, pails: Int) {
   // A result is kept only if it's the first or the best, and no other route's is touched.
   claim @fewest_pails.get(title) == min(pails, (old @fewest_pails).get(title) else pails)
   claim every other: Text {

@@ -32,3 +32,15 @@ test "the page opens at the first route that isn't finished, or at the start onc
   for level in levels { record.note(level.title, 3) }
   expect record.first_unfinished() == 0
 }
+
+test "a play is noted only once it's finished, and only if it's the player's" {
+  is_watching = each(false, true)
+  var play = Play(0, is_watching: is_watching), record = Record()
+  expect play.throw_for_miller() or play.throw(evensong.tosses[0].aim)
+  record.note_finish(play)
+  expect record.fewest_pails.is_empty()
+
+  while not play.log.voyage.is_finished() { play.advance() }
+  record.note_finish(play)
+  expect record.award(evensong) == if is_watching { Award.unfinished } else { Award.starred }
+}

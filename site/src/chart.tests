@@ -21,3 +21,11 @@ test "the logbook's line ends where the ferry is, and marks the throw and the ca
   wait(3s)
   expect 71.4 <= numbers_in(tab, "circle.call", "cx")[0] <= 78.6
 }
+
+test "the logbook's lanes are two meters wide, each round its landing" {
+  tab = open_game()
+  for number, west in [7.1, 21.4, 35.7, 57.1, 71.4, 85.7] {
+    lane = ".paper rect:nth-child({number + 1})"
+    expect numbers_in(tab, lane, "x") == [west] and numbers_in(tab, lane, "width") == [7.1]
+  }
+}

@@ -29,7 +29,11 @@ pub fn position(wheel: Wheel) -> Int {
   wheel.turning
 }
 
-pub fn Landing.is_beside(self, ferry: Int) -> Bool { (ferry - @position()).abs() <= reach }
+pub fn Landing.is_beside(self, ferry: Int) -> Bool {
+  claim result == ((@meters - 1) * meter <= ferry <= (@meters + 1) * meter)
+
+  (ferry - @position()).abs() <= reach
+}
 
 // Whether a ferry that has made this move in one tick is calling here.
 pub fn Landing.is_called_at(self, from: Int, to: Int) -> Bool {

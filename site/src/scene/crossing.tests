@@ -1,0 +1,36 @@
+import test_tabs { becomes_true, css }
+import ../helpers { numbers_in, open_game, text_of, throw_at }
+
+with test_tabs
+
+test "each lane is drawn over just the water where a call counts" {
+  tab = open_game()
+  for number, landing in Landing.all {
+    jetty = ".jetty:nth-child({number + 1} of .jetty)"
+    west = numbers_in(tab, jetty, "transform")[0] + numbers_in(tab, "{jetty} .lane", "x")[0]
+    east = west + numbers_in(tab, "{jetty} .lane", "width")[0]
+    expect text_of(tab, "{jetty} .title") == landing.title
+
+    // The middle of the pond is at 600, and a meter is 40 wide.
+    expect (west, east) == (F64(560 + 40 * landing.meters), F64(640 + 40 * landing.meters))
+  }
+}
+
+test "the lit lane moves on with each call, and goes out after the last" {
+  tab = open_game()
+  tab.click("Routes")
+  tab.click("Second Thoughts")
+  throw_at(tab, 530, 120)
+  for title in ["Willow Wharf", "Bakery"] {
+    expect text_of(tab, ".jetty.next .title") == title
+    lane = tab.bounding_box(css(".next .lane"))
+    expect becomes_true(10s, () => text_of(tab, ".jetty.next .title") != title)
+
+    // This is where they are on the screen, so it takes in the styles too.
+    hull = tab.bounding_box(css(".ferry .shadow"))
+    expect lane.x <= hull.x + hull.width / 2.0 <= lane.x + lane.width
+    expect (lane.width / tab.bounding_box(css("#stage > svg")).width).is_near(80.0 / 1200.0, 0.001)
+  }
+
+  expect tab.count(css(".jetty.next")) == 0
+}

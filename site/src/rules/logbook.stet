@@ -53,7 +53,7 @@ pub fn Logbook.throw(edit self, aim: Aim) {
   claim identical(@voyage, (old @voyage).thrown(aim))
   claim @calls == old @calls and @track == old @track
   claim if old @voyage.can_throw() {
-    @throws == old @throws + [Throw { fix: fix_at(@voyage), aim }]
+    @throws == old @throws + [Throw { fix: fix_at(@voyage), aim }] and @news == :nothing
   } else {
     identical(self, old self)
   }
@@ -61,6 +61,21 @@ pub fn Logbook.throw(edit self, aim: Aim) {
   if not @voyage.throw(aim) { return }
   @throws.push(Throw { fix: fix_of(@voyage), aim })
   @news = :nothing
+}
+
+// Whether this news is true of the tick between these two voyages.
+spec fn is_true(news: News, before: Voyage, after: Voyage) -> Bool {
+  next = before.next_landing() else return false
+  (from, to) = (before.ferry() - next.meters * meter, after.ferry() - next.meters * meter)
+  has_stopped = before.wheel.speed != 0 and before.wheel.speed * after.wheel.speed <= 0
+  is_past = to * before.wheel.speed > 0
+  match news {
+    :nothing => false
+    :called(landing) => landing == next and after.calls > before.calls
+    :too_fast(landing) => landing == next and from.abs() <= meter < to.abs()
+    :fell_short(landing, gap) => landing == next and has_stopped and not is_past and 0 < gap and gap == to.abs() - meter
+    :overshot(landing, gap) => landing == next and has_stopped and is_past and 0 < gap and gap == to.abs() - meter
+  }
 }
 
 // The record ends with the last call, though the wheel runs on.
@@ -72,8 +87,10 @@ pub fn Logbook.advance(edit self) {
   claim if @voyage.calls > old @voyage.calls {
     @calls == old @calls + [fix_at(@voyage)] and @news == :called(@voyage.route[old @voyage.calls])
   } else {
-    @calls == old @calls and (@news == old @news or @news is not :called(_))
+    @calls == old @calls
   }
+
+  claim @news == old @news or is_true(@news, old @voyage, @voyage)
 
   (next, from, speed) = (@voyage.next_landing(), @voyage.ferry(), @voyage.wheel.speed)
   calls = @voyage.calls

@@ -2,6 +2,7 @@
 import icons { Icon }
 import ./game
 import ./rules/record { award_for }
+import ./words
 
 pub view Ending() {
   match game.voyage.stage() {
@@ -23,16 +24,7 @@ view Finished() {
       name={if is_starred { icons.star } else { icons.check }}
     />
     <h2>"Every call made"</h2>
-    <p>
-      "You threw {pails.with_noun("pail", "pails")}. "
-      if pails < par {
-        "Even the miller needs {par}!"
-      } else if pails == par {
-        "The miller does no better."
-      } else {
-        "The miller can do it with {par}."
-      }
-    </p>
+    <p>{words.verdict(pails, par)}</p>
     if not game.has_next_level { <p>"That was the last route, and the ferry can rest."</p> }
     <div class="buttons">
       if game.has_next_level {

@@ -1,5 +1,5 @@
 import test_tabs { css, wait }
-import ./helpers { ferry_x, open_game, text_of, throw_at }
+import ./helpers { ferry_x, numbers_in, open_game, text_of, throw_at }
 
 with test_tabs
 
@@ -36,4 +36,35 @@ test "three misses becalm the ferry, and the last can be thrown again" {
   throw_at(tab, 640, 160)
   wait(6s)
   expect tab.is_visible("Every call made")
+}
+
+test "a becalmed ferry is told how many calls it made" {
+  set_time_limit(120s)
+  tab = open_game()
+  tab.click("Routes")
+  tab.click("Across the Pond")
+  tab.click("Hurry")
+  throw_at(tab, 510, 120)
+  for _ in 0..2 { throw_at(tab, 310, 450) }
+  wait(15s)
+  expect text_of(tab, ".ending p") == "The ferry made 1 of 2 calls."
+}
+
+test "the player can sail the last route, whose long voyage fits the chart, and there's no next" {
+  set_time_limit(120s)
+  tab = open_game()
+  tab.click("Routes")
+  tab.click("Cold Feet")
+  for (x, y, time) in [(620, 120, 7900ms), (680, 160, 10900ms), (590, 160, 10s)] {
+    throw_at(tab, x, y)
+    wait(time)
+  }
+
+  expect tab.texts(css(".ending p")) == [
+    "You threw 3 pails. The miller does no better.",
+    "That was the last route, and the ferry can rest.",
+  ]
+  expect text_of(tab, ".ending button") == "Play again" and text_of(tab, "#stars") == "1 of 12"
+  expect numbers_in(tab, ".track", "d").last() == 100.0
+  expect numbers_in(tab, "circle.call:last-of-type", "cy") == [100.0]
 }

@@ -69,3 +69,15 @@ test "a key that ends a drag leaves nothing to throw when the button comes up" {
   tab.pointer_up()
   expect text_of(tab, "#pails") == pails
 }
+
+test "a key that's held down throws one pail, and takes back one throw" {
+  tab = open_game()
+  tab.press("left")
+  tab.press("space")
+  for (key, pails) in [("space", "1 left"), ("z", "2 left")] {
+    tab.key_down(key)
+    tab.key_repeat(key)
+    tab.key_up(key)
+    expect text_of(tab, "#pails") == pails
+  }
+}

@@ -66,3 +66,29 @@ test "the water that's drawn in the buckets is the water that's counted there" {
   expect numbers_in(tab, ".bucket:nth-child(1 of .bucket) .load", "d")[4] < 15.0
   expect drawn > 30.0 and drawn == first_number(tab, "li.buckets")
 }
+
+test "the speed is marked as slow just when it's slow enough to call" {
+  tab = open_game()
+  throw_at(tab, 540, 130)
+  var speeds = List<F64>()
+  for _ in 0..60 {
+    wait(100ms)
+    speed = first_number(tab, "#speed")
+    speeds.push(speed)
+
+    // A speed that's shown as 0.6 may be on either side of the limit.
+    expect speed == 0.6 or (tab.count(css("#speed.slow")) == 1) == (speed < 0.6)
+  }
+
+  expect speeds.has(0.5) and speeds.has(0.7)
+}
+
+test "the bar is divided as the drops are" {
+  tab = open_game()
+  throw_at(tab, 640, 160)
+  wait(1500ms)
+  for place in ["flight", "buckets", "pond"] {
+    expect tab.attribute(css(".bar .{place}"), "style")
+      == "flex-grow: {text_of(tab, "li.{place} b")};"
+  }
+}

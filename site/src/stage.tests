@@ -52,7 +52,7 @@ test "the right button throws nothing" {
 }
 
 test "letting go over the pond or off the picture puts the pail down" {
-  (x, y) = each((600, 650), (600, -10))
+  (x, y) = each((600, 650), (600, -10), (1210, 150))
   tab = open_game()
   point_at(tab, 650, 150)
   tab.pointer_down()
@@ -91,6 +91,10 @@ test "a call that's coming is marked in its landing's lane" {
   point_at(tab, 640, 160)
   expect tab.texts(css(".forecast .call")) == ["1"]
   expect 840.0 <= numbers_in(tab, ".forecast .call", "transform")[0] <= 920.0
+
+  // It comes after 547 of the line's 1,200 ticks, which run from 612 down to 748.
+  expect numbers_in(tab, ".forecast .call", "transform")[1] == 674.0
+  expect numbers_in(tab, ".forecast .time:nth-child(2)", "y") == [684.0]
 }
 
 test "water that misses makes ripples where it falls" {
@@ -113,4 +117,14 @@ test "a forecast made partway along numbers its calls by their places on the rou
   point_at(tab, 310, 450)
   tab.pointer_down()
   expect tab.texts(css(".forecast .call")) == ["2"]
+}
+
+test "leaving the window with the pail in hand puts it down" {
+  tab = open_game()
+  point_at(tab, 640, 160)
+  tab.pointer_down()
+  tab.hide()
+  tab.show()
+  tab.pointer_up()
+  expect drops_drawn(tab) == 0
 }

@@ -48,3 +48,11 @@ test "a record that can't be read is treated as a new one" {
   tab.reload()
   expect text_of(tab, ".brief h2") == "Evensong" and text_of(tab, "#stars") == "0 of 12"
 }
+
+test "a result that beats the miller's is shown with a star" {
+  tab = open_game()
+  tab.store(:local, "record", `{"fewest_pails":{"The Wedding":2}}`)
+  tab.reload()
+  tab.click("Routes")
+  expect text_of(tab, "#result-7") == "Star for 2 pails" and text_of(tab, "#stars") == "1 of 12"
+}

@@ -50,6 +50,14 @@ pub fn commentary(log: Logbook, is_holding: Bool, is_watching: Bool) -> Text {
   "{report(log.news)} {advice(log.voyage, is_holding, is_watching)}".trim()
 }
 
+// How the player's count of pails compares with the miller's.
+pub fn verdict(pails: Int, par: Int) -> Text {
+  thrown = "You threw {pails.with_noun("pail", "pails")}."
+  if pails < par { return "{thrown} Even the miller needs {par}!" }
+  if pails == par { return "{thrown} The miller does no better." }
+  "{thrown} The miller can do it with {par}."
+}
+
 // Which way the wheel has to turn to get to this stop from the one before.
 pub fn is_clockwise_to(route: [Landing], stop: Int) -> Bool {
   route[stop].meters > (if stop == 0 { 0 } else { route[stop - 1].meters })

@@ -8,6 +8,7 @@ expect speed_of(-20_000) == "0.6 m/s"
 expect report(:too_fast(:inn)) == "Too fast past Otter Inn."
 expect report(:fell_short(:inn, 1)) == "Stopped 0.1 m short of Otter Inn."
 expect report(:overshot(:inn, 3 * meter / 2)) == "Stopped 1.5 m beyond Otter Inn."
+expect verdict(2, 3) == "You threw 2 pails. Even the miller needs 3!"
 
 expect [0, 1, 2].map(stop => is_clockwise_to([:inn, :orchard, :chapel], stop))
   == [true, false, true]

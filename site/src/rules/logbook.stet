@@ -73,8 +73,10 @@ spec fn is_true(news: News, before: Voyage, after: Voyage) -> Bool {
     :nothing => false
     :called(landing) => landing == next and after.calls > before.calls
     :too_fast(landing) => landing == next and from.abs() <= meter < to.abs()
-    :fell_short(landing, gap) => landing == next and has_stopped and not is_past and 0 < gap and gap == to.abs() - meter
-    :overshot(landing, gap) => landing == next and has_stopped and is_past and 0 < gap and gap == to.abs() - meter
+    :fell_short(landing, gap) =>
+      landing == next and has_stopped and not is_past and 0 < gap and gap == to.abs() - meter
+    :overshot(landing, gap) =>
+      landing == next and has_stopped and is_past and 0 < gap and gap == to.abs() - meter
   }
 }
 

@@ -32,7 +32,7 @@ pub live can_throw = @play.can_throw()
 pub live can_take_back = @play.can_take_back()
 pub live can_start_over = @voyage.pails_thrown() > 0 or @is_watching
 pub live has_next_level = @level_number + 1 < levels.size
-pub live can_pause = @voyage.stage() == :under_way
+pub live can_pause = @voyage.stage() == :under_way or @millers_aim is not none
 
 // Whether the arc is shown, which is whenever it stays true for long enough to read.
 live is_aiming = @can_throw and match @hold {

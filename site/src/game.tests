@@ -85,3 +85,15 @@ test "two tabs that are sailing at once keep each other's results" {
   wait(12s)
   expect text_of(first, "#stars") == "2 of 12" and text_of(second, "#stars") == "2 of 12"
 }
+
+test "the miller waits while a dialog covers the wheel" {
+  tab = open_game()
+  tab.click("Show me")
+  tab.click("How to play")
+  wait(3s)
+  expect text_of(tab, "#pails") == "3 left"
+  tab.click("Close")
+  tab.click("Stop time")
+  wait(2s)
+  expect text_of(tab, "#pails") == "2 left"
+}

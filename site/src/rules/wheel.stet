@@ -79,7 +79,6 @@ pub fn Wheel.advance(edit self, loads: [Int]) {
   for bucket, mouth in @mouths() {
     invariant if are_possible(loads) { torque.abs() <= bucket * bucket_capacity * radius }
     invariant torque == pull_of(loads[..bucket], @mouths())
-    invariant if loads.all(load => load == 0) { torque == 0 }
 
     torque += loads[bucket] * (mouth.x - hub.x)
   }

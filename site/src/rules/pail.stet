@@ -20,8 +20,9 @@ pub const furthest_aim = 900
 pub const highest_aim = 80
 pub const lowest_aim = 480
 
-pub data Aim { x: Int, y: Int }
-  where nearest_aim <= x <= furthest_aim and highest_aim <= y <= lowest_aim
+pub type AimX = Int where nearest_aim <= it <= furthest_aim
+pub type AimY = Int where highest_aim <= it <= lowest_aim
+pub data Aim { x: AimX, y: AimY }
 
 // The closest that the miller can aim to the given pixel.
 pub fn Aim.toward(x: Int, y: Int) -> Aim {

@@ -24,7 +24,7 @@ claim before progress.note_finish(sailed) {
 
 claim never uses Storage.set except [progress.note_finish, sound.toggle]
 
-// Nothing goes round the clock, which waits while the pail is held.
+// Time passes only in `tick`, which can't be called while the pail is held.
 claim never uses Play.advance except [game.tick]
 
 type Sheet = timetable | help

@@ -6,6 +6,9 @@ import ./wheel { bucket_capacity, bucket_count }
 
 pub const drop_count = 300
 
+// The other claims name these, so this is what ties them to the numbers that players are told.
+claim drop_count == 300 and bucket_capacity == 40 and pailful == 60
+
 pub const bucket_width = 54 * pixel
 pub const bucket_depth = 40 * pixel
 
@@ -34,7 +37,13 @@ pub fn Water.new() -> Water {
   Water { flight: [], buckets: List.filled(bucket_count, Bucket {}), pond: drop_count }
 }
 
-pub fn Water.loads(self) -> List<Int> { @buckets.map(bucket => bucket.drops) }
+pub fn Water.loads(self) -> List<Int> {
+  claim result.size == bucket_count
+  claim every number, bucket in @buckets { result[number] == bucket.drops }
+
+  @buckets.map(bucket => bucket.drops)
+}
+
 pub fn Water.in_buckets(self) -> Int { @buckets.sum(bucket => bucket.drops) }
 
 pub fn Water.is_settled(self) -> Bool {

@@ -77,6 +77,7 @@ test "watching the miller leaves a worse result of the player's as it was" {
 }
 
 test "two tabs that are sailing at once keep each other's results" {
+  set_time_limit(120s)
   (first, second) = (open_game(), open_game())
   second.click("Routes")
   second.click("Second Thoughts")

@@ -46,3 +46,15 @@ test "a forecast comes true, even for a wheel that's already turning" (aim: Aim,
 
   expect foreseen.track.size >= 100
 }
+
+test "a ferry that falls short and swings away again isn't said to have gone beyond" {
+  // It gets no further than 5 m west, and the Willow Wharf's lane begins at 6.
+  var log = Logbook(Voyage([:willow], :gushing))
+  log.throw(Aim { x: 528, y: 230 })
+  while not log.voyage.is_still() {
+    log.advance()
+    expect log.voyage.ferry() > -5 * meter and log.news is not :overshot(_, _)
+  }
+
+  expect log.news is :fell_short(:willow, _)
+}

@@ -94,6 +94,16 @@ pub fn Logbook.advance(edit self) {
 
   claim @news == old @news or is_true(@news, old @voyage, @voyage)
 
+  // The ferry is never said to be beyond a landing unless it has been there since the latest throw
+  // and the latest call.
+  claim if @news != old @news and @news is :overshot(landing, _) {
+    any fix in @track {
+      (fix.ferry - landing.meters * meter).abs() <= meter
+        and fix.tick >= (@throws.last()?.fix.tick else 0)
+        and fix.tick >= (@calls.last()?.tick else 0)
+    }
+  }
+
   (next, from, speed) = (@voyage.next_landing(), @voyage.ferry(), @voyage.wheel.speed)
   calls = @voyage.calls
   @voyage.advance()

@@ -1,3 +1,6 @@
+import random
+import ./levels { levels }
+
 const east = Aim { x: 700, y: 150 }
 
 // Each piece of news that one throw brings, in order.
@@ -57,4 +60,48 @@ test "a ferry that falls short and swings away again isn't said to have gone bey
   }
 
   expect log.news is :fell_short(:willow, _)
+}
+
+// Runs a tick, and checks its news against every place where the ferry has been on this leg, which
+// began with the latest throw or call.
+fn check_news(edit log: Logbook, edit leg: List<Int>) {
+  landing = log.voyage.next_landing() else panic("the route is finished")
+  (earlier, heading, calls) = (copy log.news, log.voyage.wheel.speed, log.calls.size)
+  log.advance()
+  if log.calls.size > calls {
+    leg.clear()
+    return
+  }
+
+  leg.push(log.voyage.ferry())
+  offset = log.voyage.ferry() - landing.meters * meter
+  gap = offset.abs() - meter
+  if heading == 0 or heading * log.voyage.wheel.speed > 0 or gap > 2 * meter { return }
+
+  offsets = leg.map(place => place - landing.meters * meter)
+  if offset * heading < 0 {
+    expect log.news == :fell_short(landing, gap)
+  } else if offsets.any(other => other * offset < 0) {
+    expect log.news == :overshot(landing, gap)
+  } else if offsets.all(other => other.abs() > meter) {
+    expect log.news == earlier
+  }
+}
+
+test "a near stop is short if it was heading for the landing, and beyond if it went by" (
+  seed: u32,
+) {
+  set_time_limit(120s)
+  var rng = random.new(seed)
+  for level in levels {
+    var log = Logbook(level.voyage()), leg = List<Int>()
+    for _ in 0..3 {
+      // These aims are over the wheel, since a pail that misses it makes no news.
+      log.throw(Aim.toward(430 + rng.below(340), 80 + rng.below(250)))
+      leg.clear()
+      for _ in 0..rng.below(2400) {
+        if log.voyage.stage() == :under_way { check_news(edit log, edit leg) }
+      }
+    }
+  }
 }

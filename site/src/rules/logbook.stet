@@ -114,21 +114,32 @@ pub fn Logbook.advance(edit self) {
   if has_called {
     @calls.push(fix_of(@voyage))
     @news = :called(landing)
-  } else if miss_at(landing, from, speed, @voyage) is some(news) {
+  } else if @miss_at(landing, from, speed) is some(news) {
     @news = news
   }
 }
 
 // How the ferry has just missed the landing, if it has, given where it was and its speed a tick
 // ago.
-fn miss_at(landing: Landing, from: Int, speed: Int, now: Voyage) -> News? {
-  if landing.is_beside(from) and not landing.is_beside(now.ferry()) { return :too_fast(landing) }
+fn Logbook.miss_at(self, landing: Landing, from: Int, speed: Int) -> News? {
+  if landing.is_beside(from) and not landing.is_beside(@voyage.ferry()) {
+    return :too_fast(landing)
+  }
 
-  has_stopped = speed != 0 and speed * now.wheel.speed <= 0
-  offset = now.ferry() - landing.position()
+  has_stopped = speed != 0 and speed * @voyage.wheel.speed <= 0
+  offset = @voyage.ferry() - landing.position()
   gap = offset.abs() - reach
   if not has_stopped or gap <= 0 or gap > near_miss { return none }
-  if (offset > 0) == (speed > 0) { :overshot(landing, gap) } else { :fell_short(landing, gap) }
+  if (offset > 0) != (speed > 0) { return :fell_short(landing, gap) }
+
+  // A ferry that's heading away may only be swinging back from a stop that was short.
+  if @has_been_beside(landing) { :overshot(landing, gap) } else { none }
+}
+
+// Whether the track has been in this landing's lane since the latest throw or call.
+fn Logbook.has_been_beside(self, landing: Landing) -> Bool {
+  since = max(@throws.last()?.fix.tick else 0, @calls.last()?.tick else 0)
+  @track.any(fix => fix.tick >= since and landing.is_beside(fix.ferry))
 }
 
 // Whether each place and each call on record is one that comes of sailing on from the start.

@@ -69,7 +69,7 @@ fn check_news(edit log: Logbook, edit leg: List<Int>) {
   (earlier, heading, calls) = (copy log.news, log.voyage.wheel.speed, log.calls.size)
   log.advance()
   if log.calls.size > calls {
-    leg.clear()
+    leg = [log.voyage.ferry()]
     return
   }
 
@@ -94,11 +94,11 @@ test "a near stop is short if it was heading for the landing, and beyond if it w
   set_time_limit(120s)
   var rng = random.new(seed)
   for level in levels {
-    var log = Logbook(level.voyage()), leg = List<Int>()
+    var log = Logbook(level.voyage())
     for _ in 0..3 {
       // These aims are over the wheel, since a pail that misses it makes no news.
       log.throw(Aim.toward(430 + rng.below(340), 80 + rng.below(250)))
-      leg.clear()
+      var leg: List<Int> = [log.voyage.ferry()]
       for _ in 0..rng.below(2400) {
         if log.voyage.stage() == :under_way { check_news(edit log, edit leg) }
       }

@@ -77,3 +77,18 @@ test "Take back restores every drop, the chart and the calls, and the same throw
     expect picture_of(tab) == moment and tab.count(css(".route .done")) == 0
   }
 }
+
+test "a change of mind after Take back leaves the wheel waiting at that moment" {
+  tab = open_game()
+  throw_at(tab, 540, 130)
+  wait(3s)
+  throw_at(tab, 700, 200)
+  tab.click("Take back")
+  moment = ferry_x(tab)
+  point_at(tab, 650, 200)
+  tab.pointer_down()
+  point_at(tab, 650, 650)
+  tab.pointer_up()
+  wait(1s)
+  expect ferry_x(tab) == moment and text_of(tab, "[aria-pressed=true]") == "Stop time"
+}

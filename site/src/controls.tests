@@ -1,4 +1,4 @@
-import test_tabs { BrowserTab, css, wait }
+import test_tabs { BrowserTab, css, role, wait }
 import ./helpers { drops_drawn, ferry_x, numbers_in, open_game, point_at, text_of, throw_at }
 
 with test_tabs
@@ -91,4 +91,56 @@ test "a change of mind after Take back leaves the wheel waiting at that moment" 
   tab.pointer_up()
   wait(1s)
   expect ferry_x(tab) == moment and text_of(tab, "[aria-pressed=true]") == "Stop time"
+}
+
+// The things that a player can do which neither throw a pail nor ask for time to stop or start.
+type Fidget = hover | hurry | right_click | drag(DragEnd)
+type DragEnd = over_pond | off_picture | escape | other_window | interrupted_touch
+type Fidgets = List<Fidget> where 1 <= it.size <= 5
+
+fn fidget_with(tab: BrowserTab, fidget: Fidget) {
+  point_at(tab, 700, 200)
+  match fidget {
+    :hover => point_at(tab, 500, 300)
+    :hurry => tab.click("Hurry")
+    :right_click => tab.right_click(css("#stage svg"))
+    :drag(:interrupted_touch) => {
+      tab.finger_down(role(:img, "The millpond"), 700.0, 200.0)
+      tab.cancel_touch()
+    }
+    :drag(end) => {
+      tab.pointer_down()
+      match end {
+        :over_pond => point_at(tab, 700, 650)
+        :off_picture => point_at(tab, 700, -10)
+        :escape => tab.press("escape")
+        else => {
+          tab.hide()
+          tab.show()
+        }
+      }
+
+      tab.pointer_up()
+    }
+  }
+}
+
+fn is_moving(tab: BrowserTab) -> Bool {
+  before = numbers_in(tab, ".spray", "d") + [ferry_x(tab)]
+  wait(200ms)
+  numbers_in(tab, ".spray", "d") + [ferry_x(tab)] != before
+}
+
+test "time stays stopped, or stays going, until the player throws or asks" (fidgets: Fidgets) {
+  set_time_limit(120s)
+  tab = open_game()
+  throw_at(tab, 540, 130)
+  for is_stopped in [true, false] {
+    tab.click("Stop time")
+    for fidget in fidgets {
+      fidget_with(tab, fidget)
+      expect is_moving(tab) != is_stopped and text_of(tab, "#pails") == "2 left"
+      expect tab.attribute(role(:button, "Stop time"), "aria-pressed") == "{is_stopped}"
+    }
+  }
 }

@@ -6,7 +6,7 @@ pub view Controls() {
   <div class="controls">
     <button
       disabled={not game.can_pause}
-      aria-pressed={game.hold == :paused}
+      aria-pressed={game.is_paused}
       on.click={game.toggle_pause()}
     >
       <Icon name={icons.pause}/>"Stop time"

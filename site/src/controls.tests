@@ -96,7 +96,9 @@ test "a change of mind after Take back leaves the wheel waiting at that moment" 
 // The things that a player can do which neither throw a pail nor ask for time to stop or start.
 type Fidget = hover | hurry | right_click | drag(DragEnd)
 type DragEnd = over_pond | off_picture | escape | other_window | interrupted_touch
-type Fidgets = List<Fidget> where 1 <= it.size <= 5
+
+const fidgets: List<Fidget> =
+  [:hover, :hurry, :right_click] + DragEnd.all.map(end => Fidget.drag(end))
 
 fn fidget_with(tab: BrowserTab, fidget: Fidget) {
   point_at(tab, 700, 200)
@@ -131,7 +133,7 @@ fn is_moving(tab: BrowserTab) -> Bool {
   numbers_in(tab, ".spray", "d") + [ferry_x(tab)] != before
 }
 
-test "time stays stopped, or stays going, until the player throws or asks" (fidgets: Fidgets) {
+test "time stays stopped, or stays going, until the player throws or asks" {
   set_time_limit(120s)
   tab = open_game()
   throw_at(tab, 540, 130)

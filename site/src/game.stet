@@ -10,14 +10,17 @@ import ./sound
 const hurried_rate = 3.0
 const millers_pause = 1500ms
 
-// Time stands still unless the pail is lowered, so there's no rush to aim at a moving wheel. A
-// pointer is astray if it has been dragged to where letting go won't throw.
-pub type Hold = lowered | paused | by_pointer(id: Int, is_astray: Bool)
+// The pointer that's holding the pail. It's astray if it has been dragged to where letting go won't
+// throw.
+pub data Grip { pointer: Int, is_astray: Bool = false }
 
 var play = Play(progress.best.first_unfinished())
 pub var aim = Aim { x: 540, y: 130 }
-pub var hold = Hold.lowered
 pub var is_hurrying = false
+
+// Either of these makes time stand still, so there's no rush to aim at a moving wheel.
+pub var is_paused = false
+pub var grip: Grip? = none
 
 // An aim to mark in the picture, to help with the next throw.
 pub var earlier_aim: Aim? = none
@@ -27,7 +30,7 @@ pub live is_watching = @play.is_watching
 pub live log = @play.log
 pub live level = levels[@level_number]
 pub live voyage = @play.log.voyage
-pub live is_holding = @hold != :lowered
+pub live is_holding = @is_paused or @grip is not none
 pub live can_throw = @play.can_throw()
 pub live can_take_back = @play.can_take_back()
 pub live can_start_over = @voyage.pails_thrown() > 0 or @is_watching
@@ -35,10 +38,9 @@ pub live has_next_level = @level_number + 1 < levels.size
 pub live can_pause = @voyage.stage() == :under_way or @millers_aim is not none
 
 // Whether the arc is shown, which is whenever it stays true for long enough to read.
-live is_aiming = @can_throw and match @hold {
-  :lowered => @voyage.is_still()
-  :paused => true
-  :by_pointer(_, is_astray) => not is_astray
+live is_aiming = @can_throw and match @grip {
+  some(grip) => not grip.is_astray
+  none => @is_paused or @voyage.is_still()
 }
 
 live millers_aim = @play.millers_aim()
@@ -49,7 +51,7 @@ live is_running = not @is_holding and not @play.log.voyage.is_still() and @mille
 
 pub fn start(number: Int, is_watching: Bool = false) {
   @play = Play(number, is_watching: is_watching)
-  @hold = :lowered
+  resume()
   @earlier_aim = none
 }
 
@@ -73,18 +75,30 @@ pub fn nudge(x: Int, y: Int) {
   pause()
 }
 
-pub fn raise_pail(how: Hold) {
-  if @can_throw { @hold = how }
+pub fn raise_pail(held: Grip) {
+  if @can_throw { @grip = held }
 }
 
-pub fn lower_pail() { @hold = :lowered }
+pub fn lower_pail() { @grip = none }
 
 pub fn pause() {
-  if @can_pause { @hold = :paused }
+  if not @can_pause { return }
+  lower_pail()
+  @is_paused = true
+}
+
+fn resume() {
+  lower_pail()
+  @is_paused = false
 }
 
 pub fn toggle_pause() {
-  if @hold == :paused { lower_pail() } else { pause() }
+  if @is_paused { resume() } else { pause() }
+}
+
+// Ends a drag, or else the pause that aiming by keyboard begins.
+pub fn stop_aiming() {
+  if @grip is none { resume() } else { lower_pail() }
 }
 
 pub fn toggle_hurry() { @is_hurrying = not @is_hurrying }
@@ -94,7 +108,7 @@ pub fn throw() {
 }
 
 fn follow_through() {
-  lower_pail()
+  resume()
   @earlier_aim = none
   sound.play(:slosh)
 }
@@ -106,13 +120,13 @@ pub fn take_back() {
 
   @aim = @play.take_back() else return
   @earlier_aim = @aim
-  lower_pail()
+  resume()
   pause()
 }
 
 fn tick() {
   // Time stands still while the pail is held, or Stop time is on.
-  proved require @hold == :lowered
+  proved require @grip is none and not @is_paused
 
   (calls, held) = (@play.log.voyage.calls, @play.log.voyage.water.in_buckets())
   ripples.add_for(@play.log.voyage.water)
@@ -137,7 +151,7 @@ fn mark_call(sailed: Play) {
 task let_go_on_leaving {
   loop {
     await Window.wait_for(["blur"])
-    if @hold is :by_pointer(_, _) { lower_pail() }
+    lower_pail()
   }
 }
 

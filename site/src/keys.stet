@@ -40,6 +40,6 @@ pub fn press(event: KeyEvent) {
     :hurry => game.toggle_hurry()
     :take_back => game.take_back()
     :start_over => game.start_over()
-    :put_down => game.lower_pail()
+    :put_down => game.stop_aiming()
   }
 }

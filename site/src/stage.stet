@@ -1,6 +1,6 @@
 // The picture as something to play on: it turns presses and drags into aims and throws.
 import ./ending { Ending }
-import ./game
+import ./game { Grip }
 import ./ripples
 import ./rules/pail { Aim }
 import ./rules/space { scene_height, scene_width }
@@ -17,21 +17,19 @@ fn aim_under(event: PointerEvent) -> Aim? {
   if 0 <= x <= scene_width and 0 <= y <= shoreline { Aim.toward(x, y) } else { none }
 }
 
-fn is_holding_pail(event: PointerEvent) -> Bool {
-  game.hold is :by_pointer(id, _) and id == event.id
-}
+fn is_holding_pail(event: PointerEvent) -> Bool { game.grip?.pointer == event.id }
 
 fn press(event: PointerEvent) {
-  if event.button != 0 or game.hold is :by_pointer(_, _) { return }
+  if event.button != 0 or game.grip is not none { return }
   game.point_at(aim_under(event) else return)
-  game.raise_pail(:by_pointer(event.id, false))
+  game.raise_pail(Grip { pointer: event.id })
 }
 
 fn move(event: PointerEvent) {
   target = aim_under(event)
   if is_holding_pail(event) {
-    game.raise_pail(:by_pointer(event.id, target is none))
-  } else if game.hold is :by_pointer(_, _) {
+    game.raise_pail(Grip { pointer: event.id, is_astray: target is none })
+  } else if game.grip is not none {
     return
   }
 

@@ -1,5 +1,5 @@
 import test_tabs { css, open_tab, role, wait }
-import ./helpers { drops_drawn, ferry_x, open_game, text_of, throw_at }
+import ./helpers { drops_drawn, ferry_x, open_game, point_at, text_of, throw_at }
 
 with test_tabs
 
@@ -51,4 +51,13 @@ test "the wheel waits while the tab is hidden" {
 test "random use breaks nothing" {
   set_time_limit(120s)
   open_game().run_random_steps(60)
+}
+
+test "a pail that's in hand when the help opens isn't thrown behind it" {
+  tab = open_game()
+  point_at(tab, 640, 160)
+  tab.pointer_down()
+  tab.press_in("How to play", "enter")
+  tab.pointer_up()
+  expect tab.count(css("dialog")) == 1 and text_of(tab, "#pails") == "3 left"
 }

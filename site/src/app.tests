@@ -61,3 +61,32 @@ test "a pail that's in hand when the help opens isn't thrown behind it" {
   tab.pointer_up()
   expect tab.count(css("dialog")) == 1 and text_of(tab, "#pails") == "3 left"
 }
+
+type Sailor = nobody | player | miller_aiming | miller_sailing
+type Hand = empty | mouse | finger
+
+test "no voyage goes on behind a dialog, whoever is sailing and whatever is held" {
+  set_time_limit(120s)
+  (sailor, hand) = (Sailor.all[each(0..4)], Hand.all[each(0..3)])
+  for button in ["Routes", "How to play"] {
+    tab = open_game()
+    match sailor {
+      :nobody => {}
+      :player => throw_at(tab, 540, 130)
+      :miller_aiming | :miller_sailing => tab.click("Show me")
+    }
+
+    if sailor == :miller_sailing { wait(2s) }
+    point_at(tab, 640, 160)
+    if hand == :mouse { tab.pointer_down() }
+    if hand == :finger { tab.finger_down(role(:img, "The millpond"), 640.0, 160.0) }
+    tab.press_in(button, "enter")
+    covered = (text_of(tab, "#pails"), tab.attribute(css(".spray"), "d"))
+    if hand == :mouse { tab.pointer_up() }
+    if hand == :finger { tab.finger_up() }
+    wait(2s)
+    expect tab.count(css("dialog")) == 1
+    expect (text_of(tab, "#pails"), tab.attribute(css(".spray"), "d")) == covered
+    tab.close()
+  }
+}

@@ -31,8 +31,9 @@ type Sheet = timetable | help
 
 var sheet: Sheet? = none
 
-// The wheel waits while a dialog covers it.
+// A voyage waits while a dialog covers it. Once it's finished, the wheel is left to run down.
 fn open(chosen: Sheet) {
+  game.lower_pail()
   game.pause()
   @sheet = chosen
 }

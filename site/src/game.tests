@@ -98,3 +98,11 @@ test "the miller waits while a dialog covers the wheel" {
   wait(2s)
   expect text_of(tab, "#pails") == "2 left"
 }
+
+test "a miller who is left waiting after a dialog isn't said to be sailing" {
+  tab = open_game()
+  tab.click("Show me")
+  tab.click("How to play")
+  tab.click("Close")
+  expect text_of(tab, "#commentary") == "Time stands still, and the miller is waiting."
+}

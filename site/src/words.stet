@@ -34,6 +34,7 @@ fn report(news: News) -> Text {
 fn advice(voyage: Voyage, is_holding: Bool, is_watching: Bool) -> Text {
   next = voyage.next_landing() else return "That's the whole route."
   match voyage.stage() {
+    _ if is_watching and is_holding => "Time stands still, and the miller is waiting."
     _ if is_watching => "The miller is making for {next.title}."
     :waiting if voyage.pails_thrown() == 0 =>
       "Drag over the wheel until the dotted line turns in the lit lane, then let go."

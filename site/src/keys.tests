@@ -1,5 +1,5 @@
 import test_tabs { css, wait }
-import ./helpers { drops_drawn, ferry_x, numbers_in, open_game, point_at, text_of }
+import ./helpers { drops_drawn, ferry_x, numbers_in, open_game, point_at, text_of, throw_at }
 
 with test_tabs
 
@@ -80,4 +80,19 @@ test "a key that's held down throws one pail, and takes back one throw" {
     tab.key_up(key)
     expect text_of(tab, "#pails") == pails
   }
+}
+
+test "R with nothing to start over leaves the cross from the last try" {
+  tab = open_game()
+  throw_at(tab, 540, 130)
+  for _ in 0..2 { tab.press("r") }
+  expect tab.count(css(".earlier-aim")) == 1
+}
+
+test "an arrow key with no pail to aim leaves the focus on the closing card" {
+  tab = open_game()
+  throw_at(tab, 640, 160)
+  wait(6s)
+  tab.press("right")
+  expect tab.is_focused("Next route")
 }

@@ -1,4 +1,4 @@
-import test_tabs { css, wait }
+import test_tabs { BrowserTab, css, wait }
 import ./helpers { drops_drawn, ferry_x, numbers_in, open_game, point_at, text_of, throw_at }
 
 with test_tabs
@@ -95,4 +95,44 @@ test "an arrow key with no pail to aim leaves the focus on the closing card" {
   wait(6s)
   tab.press("right")
   expect tab.is_focused("Next route")
+}
+
+type Situation = started_over | under_way | watching | finished | becalmed
+
+fn open_at(situation: Situation) -> BrowserTab {
+  tab = open_game()
+  match situation {
+    :started_over | :under_way | :finished => throw_at(tab, 640, 160)
+    :watching => tab.click("Show me")
+    :becalmed => for _ in 0..3 { throw_at(tab, 310, 450) }
+  }
+
+  if situation == :started_over { tab.click("Start over") }
+  if situation is :finished | :becalmed { wait(5s) }
+  tab
+}
+
+// All that's said, the marks in the sky, and where the focus is.
+fn state_of(tab: BrowserTab) -> (Text, List<Int>) {
+  parts = [".earlier-aim", ".target", "[aria-pressed=true]", "#stage:focus", ".ending :focus"]
+  (tab.screen(), parts.map(part => tab.count(css(part))))
+}
+
+test "a key changes something just when its button, or the picture, could be used" {
+  set_time_limit(120s)
+  situation = Situation.all[each(0..5)]
+  for (key, button) in [("p", "Stop time"), ("z", "Take back"), ("r", "Start over"), ("up", "")] {
+    tab = open_at(situation)
+    is_usable = if key == "up" {
+      tab.count(css("#stage.ready")) == 1
+    } else {
+      tab.is_enabled(button)
+    }
+
+    before = state_of(tab)
+    tab.press(key)
+    expect (state_of(tab) != before) == is_usable
+    tab.store(:local, "record", none)
+    tab.close()
+  }
 }

@@ -56,7 +56,8 @@ pub fn start(number: Int, is_watching: Bool = false) {
 }
 
 pub fn start_over() {
-  first_aim = @log.throws.first()?.aim
+  // With nothing thrown, the mark from the try before is still the one to show.
+  first_aim = if @log.throws.is_empty() { @earlier_aim } else { @log.throws[0].aim }
   start(@level_number)
   @earlier_aim = first_aim
 }
@@ -70,7 +71,6 @@ pub fn start_next() {
 pub fn point_at(target: Aim) { @aim = target }
 
 pub fn nudge(x: Int, y: Int) {
-  if not @can_throw { return }
   @aim = Aim.toward(@aim.x + x, @aim.y + y)
   pause()
 }

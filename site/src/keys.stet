@@ -31,6 +31,7 @@ pub fn press(event: KeyEvent) {
   if event.repeat and order is not :nudge(_, _) { return }
   match order {
     :nudge(x, y) => {
+      if not game.can_throw { return }
       game.nudge(x, y)
 
       // With the focus on the picture, Space throws, and doesn't press whichever button had it.

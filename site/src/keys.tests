@@ -136,3 +136,10 @@ test "a key changes something just when its button, or the picture, could be use
     tab.close()
   }
 }
+
+test "Space throws while Shift is still down from a fine aim" {
+  tab = open_game()
+  tab.press("shift+left")
+  tab.press("shift+space")
+  expect text_of(tab, "#pails") == "2 left"
+}

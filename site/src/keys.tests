@@ -143,3 +143,11 @@ test "Space throws while Shift is still down from a fine aim" {
   tab.press("shift+space")
   expect text_of(tab, "#pails") == "2 left"
 }
+
+test "each key that throws does so whether or not Shift is held for the aim" {
+  (held, key) = (each("", "shift+"), each("space", "enter"))
+  tab = open_game()
+  tab.press("{held}left")
+  tab.press("{held}{key}")
+  expect text_of(tab, "#pails") == "2 left"
+}

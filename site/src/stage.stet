@@ -58,8 +58,8 @@ pub view Stage() {
     tabindex="0"
     role="application"
     aria-label="Aim with the arrow keys, and throw with Space"
-    on.keydown.space={throw_by_key(event)}
-    on.keydown.enter={throw_by_key(event)}
+    // Shift may still be down from a fine aim, and on.keydown.space wouldn't be run then.
+    on.keydown={if event.key is " " | "Enter" { throw_by_key(event) }}
   >
     <svg
       viewBox="0 0 {scene_width} {scene_height}"

@@ -1,4 +1,4 @@
-import test_tabs { css, wait }
+import test_tabs { BrowserTab, css, wait }
 import ./helpers { drops_drawn, ferry_x, numbers_in, open_game, point_at, throw_at }
 
 with test_tabs
@@ -127,4 +127,62 @@ test "leaving the window with the pail in hand puts it down" {
   tab.show()
   tab.pointer_up()
   expect drops_drawn(tab) == 0
+}
+
+// Everything that can lie over the picture.
+type Cover = finished | becalmed | demonstrated | timetable | help
+
+fn open_under(cover: Cover) -> BrowserTab {
+  tab = open_game()
+  match cover {
+    :finished => throw_at(tab, 640, 160)
+    :becalmed => for _ in 0..3 {
+      throw_at(tab, 310, 450)
+      wait(2s)
+    }
+    :demonstrated => tab.click("Show me")
+    :timetable => tab.click("Routes")
+    :help => tab.click("How to play")
+  }
+
+  if cover is not :timetable | :help { wait(7s) }
+  tab
+}
+
+test "pressing twice on a button over the picture throws nothing, and a press after that does" {
+  set_time_limit(120s)
+  is_touch = each(false, true)
+  (cover, button) = each(
+    (Cover.finished, "Next route"),
+    (Cover.finished, "Play again"),
+    (Cover.becalmed, "Rethrow the last pail"),
+    (Cover.becalmed, "Try again"),
+    (Cover.demonstrated, "My turn"),
+    (Cover.timetable, "Second Thoughts"),
+    (Cover.help, "Close"),
+  )
+
+  tab = open_under(cover)
+  box = tab.bounding_box(button)
+  (x, y) = (box.x + box.width / 2.0, box.y + box.height / 2.0)
+  press_window(tab, is_touch, x, y)
+  wait(200ms)
+
+  // The hand shakes a little between presses.
+  press_window(tab, is_touch, x + 3.0, y)
+  expect tab.count(css("dialog, .ending")) == 0 and drops_drawn(tab) == 0
+  wait(500ms)
+  press_window(tab, is_touch, x, y)
+  expect drops_drawn(tab) == 60
+}
+
+fn press_window(tab: BrowserTab, is_touch: Bool, x: F64, y: F64) {
+  if is_touch {
+    tab.finger_down(css("html"), x, y)
+    tab.finger_up()
+  } else {
+    tab.point_at(css("html"), x, y)
+    tab.pointer_down()
+    tab.pointer_up()
+  }
 }

@@ -39,7 +39,7 @@ fn open(chosen: Sheet) {
 }
 
 view Page() {
-  <main class="dark" on.keydown={keys.press(event)}>
+  <main class="dark" on.keydown={keys.press(event)} on.pointerdown={stage.note_press(event)}>
     <Masthead/>
     <section class="play" aria-label="Game">
       <Stage/>

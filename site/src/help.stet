@@ -3,9 +3,15 @@ import icons { Icon }
 import widgets/dialog { Dialog }
 import widgets/shortcuts
 import ./keys
+import ./stage
 
 pub view Help(on.close) {
-  <Dialog class="help" aria-label="How to play" on.close={on.close()}>
+  <Dialog
+    class="help"
+    aria-label="How to play"
+    on.close={on.close()}
+    on.pointerdown={stage.note_press(event)}
+  >
     <header>
       <h2>"How to play"</h2>
       <button class="ghost icon" aria-label="Close" on.click={on.close()}>

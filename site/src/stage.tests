@@ -134,6 +134,9 @@ type Cover = finished | becalmed | demonstrated | timetable | help
 
 fn open_under(cover: Cover) -> BrowserTab {
   tab = open_game()
+
+  // In a smaller window, the help's Close button is beside the picture.
+  tab.resize(1600, 1000)
   match cover {
     :finished => throw_at(tab, 640, 160)
     :becalmed => for _ in 0..3 {
@@ -165,7 +168,7 @@ test "pressing twice on a button over the picture throws nothing, and a press af
   tab = open_under(cover)
   box = tab.bounding_box(button)
   (x, y) = (box.x + box.width / 2.0, box.y + box.height / 2.0)
-  press_window(tab, is_touch, x, y)
+  if is_touch { tab.tap(button) } else { tab.click(button) }
   wait(200ms)
 
   // The hand shakes a little between presses.
@@ -185,4 +188,15 @@ fn press_window(tab: BrowserTab, is_touch: Bool, x: F64, y: F64) {
     tab.pointer_down()
     tab.pointer_up()
   }
+}
+
+test "a double click outside a dialog closes it, and throws nothing" {
+  tab = open_under(each(Cover.timetable, Cover.help))
+  tab.point_at(css("dialog"), -60.0, 100.0)
+  for _ in 0..2 {
+    tab.pointer_down()
+    tab.pointer_up()
+  }
+
+  expect tab.count(css("dialog")) == 0 and drops_drawn(tab) == 0
 }

@@ -5,9 +5,15 @@ import ./game
 import ./progress
 import ./rules/ferry { Landing }
 import ./rules/levels { Level, levels }
+import ./stage
 
 pub view Timetable(on.close) {
-  <Dialog class="timetable" aria-label="Timetable" on.close={on.close()}>
+  <Dialog
+    class="timetable"
+    aria-label="Timetable"
+    on.close={on.close()}
+    on.pointerdown={stage.note_press(event)}
+  >
     <header>
       <h2>"Timetable"</h2>
       <button class="ghost icon" aria-label="Close" on.click={on.close()}>

@@ -7,7 +7,8 @@ import ./keys
 import ./panel { Instruments, Route }
 import ./progress
 import ./rules/levels { levels }
-import ./rules/play { Play }
+import ./rules/logbook { forecast }
+import ./rules/voyage { Voyage }
 import ./sound
 import ./speaker { Speaker, WebSpeaker }
 import ./stage { Stage }
@@ -24,8 +25,8 @@ claim before progress.note_finish(sailed) {
 
 claim never uses Storage.set except [progress.note_finish, sound.toggle]
 
-// Time passes only in `tick`, which can't be called while the pail is held.
-claim never uses Play.advance except [game.tick]
+// Time passes only in `tick`, which can't be called while the pail is held. A forecast runs a copy.
+claim never uses Voyage.advance except [game.tick, forecast]
 
 type Sheet = timetable | help
 

@@ -1,5 +1,5 @@
-import test_tabs { becomes_true, css }
-import ../helpers { numbers_in, open_game, text_of, throw_at }
+import test_tabs { becomes_true, css, wait }
+import ../helpers { ferry_x, numbers_in, open_game, text_of, throw_at }
 
 with test_tabs
 
@@ -33,4 +33,16 @@ test "the lit lane moves on with each call, and goes out after the last" {
   }
 
   expect tab.count(css(".jetty.next")) == 0
+}
+
+test "the pattern on the rope's lower strand goes along with the ferry" {
+  tab = open_game()
+  throw_at(tab, each(540, 640), 150)
+  wait(3s)
+
+  // That strand is drawn from west to east, and a negative offset moves a pattern forward.
+  rope = tab.attribute(css(".rope"), "d") else ""
+  moved = ferry_x(tab) - 600.0
+  expect rope.contains("H 30 a 9 9 0 0 0 0 18 H 1170") and moved.abs() > 40.0
+  expect numbers_in(tab, ".rope", "stroke-dashoffset")[0].is_near(-moved, 0.11)
 }

@@ -49,6 +49,7 @@ pub fn Voyage.next_landing(self) -> Landing? { @route.get(@calls) }
 pub fn Voyage.pails_thrown(self) -> Int { pail_count - @pails_left }
 pub fn Voyage.is_finished(self) -> Bool { @calls == @route.size }
 pub fn Voyage.is_still(self) -> Bool { @wheel.speed == 0 and @water.is_settled() }
+pub fn Voyage.has_ended(self) -> Bool { @is_finished() or @is_still() }
 pub fn Voyage.can_throw(self) -> Bool { @pails_left > 0 and not @is_finished() }
 
 pub fn Voyage.stage(self) -> Stage {

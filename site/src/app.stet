@@ -6,8 +6,10 @@ import ./help { Help }
 import ./keys
 import ./panel { Instruments, Route }
 import ./progress
+import ./rules/leg { Leg }
 import ./rules/levels { levels }
 import ./rules/logbook { forecast }
+import ./rules/play { Play }
 import ./rules/voyage { Voyage }
 import ./sound
 import ./speaker { Speaker, WebSpeaker }
@@ -25,8 +27,8 @@ claim before progress.note_finish(sailed) {
 
 claim never uses Storage.set except [progress.note_finish, sound.toggle]
 
-// Time passes only in `tick`, which can't be called while the pail is held. A forecast runs a copy.
-claim never uses Voyage.advance except [game.tick, forecast]
+// Time passes only in `tick`, which can't be called while the pail is held. The rest run a copy.
+claim never uses Voyage.advance except [game.tick, forecast, Leg.new, Play.new]
 
 type Sheet = timetable | help
 

@@ -13,12 +13,6 @@ pub fn Level.voyage(self) -> Voyage { Voyage(@route, @leak) }
 // How many pails the miller needs.
 pub fn Level.par(self) -> Int { @tosses.size }
 
-// Where the miller would throw at this point in the voyage, if it's time to.
-pub fn Level.due_aim(self, voyage: Voyage) -> Aim? {
-  next = try @tosses.get(voyage.pails_thrown())
-  if voyage.tick >= next.tick { next.aim } else { none }
-}
-
 fn toss(tick: Int, x: Int, y: Int) -> Toss { Toss { tick, aim: Aim.toward(x, y) } }
 
 pub const levels: List<Level> = [

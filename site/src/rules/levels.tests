@@ -1,8 +1,14 @@
+// Where the miller would throw at this point in the voyage, if it's time to.
+fn due_aim(level: Level, voyage: Voyage) -> Aim? {
+  next = try level.tosses.get(voyage.pails_thrown())
+  if voyage.tick >= next.tick { next.aim } else { none }
+}
+
 test "the miller's tosses finish every route, and use all the pails that the par says" {
   level = levels[each(0..12)]
   var voyage = level.voyage()
   loop {
-    if level.due_aim(voyage) is some(aim) { expect voyage.throw(aim) }
+    if due_aim(level, voyage) is some(aim) { expect voyage.throw(aim) }
     if voyage.stage() != :under_way { break }
     voyage.advance()
   }

@@ -1,4 +1,4 @@
-import ./levels { Toss }
+import random
 
 type Step = throw(Aim) | wait(ticks: u8) | take_back
 type Steps = List<Step> where it.size <= 12
@@ -59,4 +59,95 @@ test "only the miller throws while the player watches, and only the player other
   expect not shown.throw_for_miller()
   shown.advance()
   expect shown.throw_for_miller()
+}
+
+// The logbook of someone who makes these throws, and just waits for this tick.
+fn waited(level: Level, tosses: [Toss], tick: Int) -> Logbook {
+  var log = Logbook(level.voyage())
+  loop {
+    for toss in tosses {
+      if toss.tick == log.voyage.tick { log.throw(toss.aim) }
+    }
+
+    if log.voyage.tick == tick { return log }
+    log.advance()
+  }
+}
+
+// When the voyage with these throws makes its last call, or else comes to rest after the last one.
+fn end_of(level: Level, tosses: [Toss]) -> Int {
+  var voyage = replayed(level, tosses, 0)
+  while voyage.stage() == :under_way { voyage.advance() }
+  voyage.tick
+}
+
+test "winding, waiting, throwing and taking back agree with sailing from the start" (seed: u32) {
+  set_time_limit(120s)
+  var rng = random.new(seed)
+  number = rng.below(levels.size)
+  level = levels[number]
+  var play = Play(number), kept = List<Toss>(), now = 0, end = 0
+  for _ in 0..24 {
+    made = kept.filter(toss => toss.tick <= now)
+    match rng.below(8) {
+      0 | 1 => {
+        // The miller's aims are the likeliest to make calls.
+        aim = level.tosses[rng.below(level.par())].aim
+        is_allowed = replayed(level, made, now).can_throw()
+        expect play.throw(aim) == is_allowed
+        if is_allowed { kept = made + [Toss { tick: now, aim }] }
+      }
+      2 => {
+        expect play.take_back() == made.last()?.aim
+        if made.last() is some(latest) {
+          kept = made[..made.size - 1]
+          now = latest.tick
+        }
+      }
+      3 | 4 => for _ in 0..rng.below(300) {
+        if play.log.voyage.is_still() { break }
+        play.advance()
+        now += 1
+      }
+      else => {
+        // Most of these are at a throw or an end, or a tick to either side.
+        marks = [0, end, rng.below(end + 1), rng.below(end + 1)] + kept.map(toss => toss.tick)
+        tick = marks[rng.below(marks.size)] + rng.below(3) - 1
+        play.wind_to(tick)
+        if tick < end or now < end { now = tick.clamp(0, end) }
+      }
+    }
+
+    end = end_of(level, kept)
+    expect play.tosses() == kept and play.log == waited(level, kept, now)
+    expect play.end() == waited(level, kept, end) and play.moment() == min(now, end)
+  }
+}
+
+test "two throws at one moment are both made again, and are taken back one at a time" {
+  var play = Play(3)
+  expect play.throw(Aim { x: 510, y: 120 })
+  play.wind_to(100)
+  expect play.throw(Aim { x: 640, y: 160 }) and play.throw(Aim { x: 900, y: 80 })
+  thrown = copy play.log
+  play.wind_to(99)
+  expect play.log.voyage.pails_left == 2
+  play.advance()
+  expect play.log == thrown
+  expect play.take_back() == Aim { x: 900, y: 80 } and play.tosses().size == 2
+}
+
+test "the miller's whole voyage is there from the outset, and winds like the player's" {
+  set_time_limit(120s)
+  number = each(0..12)
+  level = levels[number]
+  var play = Play(number, is_watching: true)
+  end = play.end().voyage.tick
+  expect play.log.throws.is_empty() and play.end().voyage.is_finished()
+  expect end == end_of(level, level.tosses)
+  for tick in [end, 0, end / 2] + level.tosses.map(toss => toss.tick) {
+    play.wind_to(tick)
+    expect play.log == waited(level, level.tosses, tick) and play.millers_aim() is none
+    expect play.tosses() == level.tosses
+  }
 }

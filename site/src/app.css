@@ -1,6 +1,6 @@
 /* The picture is as large as it can be with the whole game still in the window. */
 main {
-  --picture-width: max(30rem, (100dvh - 10.5rem) * 1200 / 760);
+  --picture-width: max(30rem, (100dvh - 13rem) * 1200 / 760);
 
   display: grid;
   grid-template-columns: minmax(0, var(--picture-width)) 17.5rem;
@@ -17,7 +17,7 @@ h1 em { color: var(--lantern); }
 .tagline { margin: 0.35rem 0 0 0.75rem; color: var(--mist); font: italic 1rem var(--font-heading); }
 #stars { margin-left: auto; display: flex; align-items: center; gap: 0.35rem; padding: 0 0.5rem; color: var(--lantern); white-space: nowrap; }
 
-#commentary { min-height: 2.6rem; margin: 0; padding-top: 0.7rem; font: 1.1rem var(--font-heading); text-align: center; }
+#commentary { min-height: 2.35rem; margin: 0; padding-top: 0.45rem; font: 1.1rem var(--font-heading); text-align: center; }
 
 aside { display: flex; flex-direction: column; gap: 0.6rem; }
 aside section { padding: 0.8rem 0.9rem; border-radius: 14px; background: var(--panel); }

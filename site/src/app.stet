@@ -15,6 +15,7 @@ import ./sound
 import ./speaker { Speaker, WebSpeaker }
 import ./stage { Stage }
 import ./timetable { Timetable }
+import ./winder { Winder }
 import ./words
 
 with Speaker = WebSpeaker {}
@@ -27,25 +28,16 @@ claim before progress.note_finish(sailed) {
 
 claim never uses Storage.set except [progress.note_finish, sound.toggle]
 
-// Time passes only in `tick`, which can't be called while the pail is held. The rest run a copy.
-claim never uses Voyage.advance except [game.tick, forecast, Leg.new, Play.new]
-
-type Sheet = timetable | help
-
-var sheet: Sheet? = none
-
-// A voyage waits while a dialog covers it. Once it's finished, the wheel is left to run down.
-fn open(chosen: Sheet) {
-  game.lower_pail()
-  game.pause()
-  @sheet = chosen
-}
+// Time moves only in `tick` and `jump_to`, which can't be called while the pail is held. The rest
+// run a copy.
+claim never uses Voyage.advance except [game.tick, game.jump_to, forecast, Leg.new, Play.new]
 
 view Page() {
   <main class="dark" on.keydown={keys.press(event)} on.pointerdown={stage.note_press(event)}>
     <Masthead/>
     <section class="play" aria-label="Game">
       <Stage/>
+      <Winder/>
       <p id="commentary" role="status">
         {words.commentary(game.log, game.is_holding, game.is_watching)}
       </p>
@@ -69,8 +61,8 @@ view Page() {
         <Instruments voyage={game.voyage}/>
       </section>
     </aside>
-    if @sheet == :timetable { <Timetable on.close={@sheet = none}/> }
-    if @sheet == :help { <Help on.close={@sheet = none}/> }
+    if game.sheet == :timetable { <Timetable on.close={game.close_sheet()}/> }
+    if game.sheet == :help { <Help on.close={game.close_sheet()}/> }
   </main>
 }
 
@@ -82,10 +74,10 @@ view Masthead() {
       <Icon name={icons.star} role="img" aria-label="Stars"/>
       "{progress.best.stars()} of {levels.size}"
     </span>
-    <button class="ghost" aria-label="Routes" on.click={open(:timetable)}>
+    <button class="ghost" aria-label="Routes" on.click={game.open(:timetable)}>
       <Icon name={icons.map}/><span class="wide-only">"Routes"</span>
     </button>
-    <button class="ghost" aria-label="How to play" on.click={open(:help)}>
+    <button class="ghost" aria-label="How to play" on.click={game.open(:help)}>
       <Icon name={icons.circle_question_mark}/><span class="wide-only">"How to play"</span>
     </button>
     <button

@@ -5,6 +5,7 @@ import ./rules/levels { levels }
 import ./rules/pail { Aim, pailful }
 import ./rules/play { Play }
 import ./rules/space { ticks_a_second }
+import ./rules/tenths { tenth_after, tenth_before }
 import ./sound
 
 const hurried_rate = 3.0
@@ -13,6 +14,11 @@ const millers_pause = 1500ms
 // The pointer that's holding the pail. It's astray if it has been dragged to where letting go won't
 // throw.
 pub data Grip { pointer: Int, is_astray: Bool = false }
+
+pub type Sheet = timetable | help
+
+// Winding goes to the previous or the next tenth of a second, or else just one tick.
+pub type Step = earlier | later | tick_earlier | tick_later
 
 var play = Play(progress.best.first_unfinished())
 pub var aim = Aim { x: 540, y: 130 }
@@ -25,6 +31,9 @@ pub var grip: Grip? = none
 // An aim to mark in the picture, to help with the next throw.
 pub var earlier_aim: Aim? = none
 
+// The dialog that's open.
+pub var sheet: Sheet? = none
+
 pub live level_number = @play.level_number
 pub live is_watching = @play.is_watching
 pub live log = @play.log
@@ -36,6 +45,14 @@ pub live can_take_back = @play.can_take_back()
 pub live can_start_over = @voyage.pails_thrown() > 0 or @is_watching
 pub live has_next_level = @level_number + 1 < levels.size
 pub live can_pause = @voyage.stage() == :under_way or @millers_aim is not none
+
+// The whole voyage, with what's still ahead, and how far along it the picture is.
+pub live tosses = @play.tosses()
+pub live all_calls = @play.end().calls
+pub live end = @play.end().voyage.tick
+pub live moment = @play.moment()
+pub live has_throws = not @play.legs.is_empty()
+pub live can_wind = @has_throws and @grip is none and @sheet is none
 
 // Whether the arc is shown, which is whenever it stays true for long enough to read.
 live is_aiming = @can_throw and match @grip {
@@ -67,6 +84,15 @@ pub fn watch_miller() { start(@level_number, is_watching: true) }
 pub fn start_next() {
   if @has_next_level { start(@level_number + 1) }
 }
+
+// A voyage waits while a dialog covers it. Once it's finished, the wheel is left to run down.
+pub fn open(chosen: Sheet) {
+  lower_pail()
+  pause()
+  @sheet = chosen
+}
+
+pub fn close_sheet() { @sheet = none }
 
 pub fn point_at(target: Aim) { @aim = target }
 
@@ -113,7 +139,7 @@ fn follow_through() {
   sound.play(:slosh)
 }
 
-// Goes back to the moment of the latest throw, and waits there.
+// Goes back to the moment of the latest throw that's been made, and waits there.
 pub fn take_back() {
   claim Play.take_back.calls.size == 1
   claim Play.advance never called and Play.throw never called and Play.new never called
@@ -124,13 +150,46 @@ pub fn take_back() {
   pause()
 }
 
+pub fn wind(step: Step) {
+  wind_to(match step {
+    :earlier => tenth_before(@moment)
+    :later => tenth_after(@moment)
+    :tick_earlier => @moment - 1
+    :tick_later => @moment + 1
+  })
+}
+
+pub fn wind_to(target: Int) {
+  // Winding makes no sound, and doesn't throw, take back or start again.
+  claim sound.play never called
+  claim Play.throw never called and Play.take_back never called and Play.new never called
+
+  if not @can_wind { return }
+
+  // A finished wheel that's running down is at the end already, and is left to run.
+  if @moment == @end and target >= @end { return }
+  jump_to(target)
+  ripples.clear()
+  note_result(@play)
+  if @moment == @end { resume() } else { pause() }
+}
+
+fn jump_to(target: Int) {
+  // Nothing is wound while the pail is held, or behind a dialog.
+  proved require @grip is none and @sheet is none
+
+  @play.wind_to(target)
+}
+
 fn tick() {
   // Time stands still while the pail is held, or Stop time is on.
   proved require @grip is none and not @is_paused
 
   (calls, held) = (@play.log.voyage.calls, @play.log.voyage.water.in_buckets())
+  pails = @play.log.voyage.pails_left
   ripples.add_for(@play.log.voyage.water)
   @play.advance()
+  if @play.log.voyage.pails_left < pails { sound.play(:slosh) }
   if @play.log.voyage.water.in_buckets() > held { sound.play(:plink(F64(held) / F64(pailful))) }
   if @play.log.voyage.calls > calls { mark_call(@play) }
 }
@@ -142,9 +201,12 @@ fn mark_call(sailed: Play) {
     or progress.note_finish(sailed) called
 
   sound.play(:bell(sailed.log.voyage.calls - 1))
-  if not sailed.log.voyage.is_finished() { return }
-  sound.play(:peal)
-  if not sailed.is_watching { progress.note_finish(sailed) }
+  if sailed.log.voyage.is_finished() { sound.play(:peal) }
+  note_result(sailed)
+}
+
+fn note_result(sailed: Play) {
+  if sailed.log.voyage.is_finished() and not sailed.is_watching { progress.note_finish(sailed) }
 }
 
 // A button that's let go in another window is never reported.

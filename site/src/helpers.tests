@@ -1,5 +1,5 @@
 // Steps and readings that the page tests share.
-import test_tabs { BrowserTab, css, open_tab, role }
+import test_tabs { BrowserTab, css, open_tab, role, wait }
 
 pub fn open_game() -> BrowserTab {
   tab = open_tab("/")
@@ -16,6 +16,27 @@ pub fn throw_at(tab: BrowserTab, x: Int, y: Int) {
   point_at(tab, x, y)
   tab.pointer_down()
   tab.pointer_up()
+}
+
+pub fn open_route(title: Str) -> BrowserTab {
+  tab = open_game()
+  tab.click("Routes")
+  tab.click(title)
+
+  // A press that comes sooner may be taken for the second half of a double click.
+  wait(500ms)
+  tab
+}
+
+// Sets the slider, to a number of seconds.
+pub fn wind_to(tab: BrowserTab, seconds: Str) { tab.type("Time", seconds) }
+
+pub fn wind_to_end(tab: BrowserTab) {
+  wind_to(tab, tab.attribute("Time", "max") else panic("the slider has no end"))
+}
+
+pub fn is_stopped(tab: BrowserTab) -> Bool {
+  tab.attribute(role(:button, "Stop time"), "aria-pressed") == "true"
 }
 
 // The numbers in an attribute such as a transform or a path.

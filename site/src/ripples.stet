@@ -8,6 +8,8 @@ pub data Ripple { key id: Int, x: Int }
 pub var recent: List<Ripple> = []
 var made = 0
 
+pub fn clear() { @recent = [] }
+
 // Call this just before a tick.
 pub fn add_for(water: Water) {
   for drop in water.flight {

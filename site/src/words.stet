@@ -18,6 +18,12 @@ pub fn turns_of(turning: Int) -> Text {
 
 pub fn speed_of(speed: Int) -> Text { "{tenths(speed * ticks_a_second, meter)} m/s" }
 
+// A time that's halfway between two hundredths is rounded up, which a float might not do.
+pub fn time_of(tick: Int) -> Text {
+  hundredths = (tick * 100 + ticks_a_second / 2) / ticks_a_second
+  "{hundredths / 100}.{(hundredths % 100).zero_pad(2)} s"
+}
+
 // A miss is never shown as 0.0 m.
 fn gap_of(gap: Int) -> Text { "{tenths(max(gap, meter / 10), meter)} m" }
 

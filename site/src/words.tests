@@ -5,6 +5,10 @@ expect place_of(-29 * meter / 4 - 1) == "7.3 m west" and place_of(3 * meter) == 
 expect turns_of(0) == "0.00 turns"
 expect turns_of(turn / 4) == "0.25 turns ↻" and turns_of(-turn) == "1.00 turns ↺"
 expect speed_of(-20_000) == "0.6 m/s"
+
+expect [0, 1, 3, 718, 719, 1200, 2661].map(time_of)
+  == ["0.00 s", "0.01 s", "0.03 s", "5.98 s", "5.99 s", "10.00 s", "22.18 s"]
+
 expect report(:too_fast(:inn)) == "Too fast past Otter Inn."
 expect report(:fell_short(:inn, 1)) == "Stopped 0.1 m short of Otter Inn."
 expect report(:overshot(:inn, 3 * meter / 2)) == "Stopped 1.5 m beyond Otter Inn."

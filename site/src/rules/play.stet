@@ -131,11 +131,7 @@ pub fn Play.advance(edit self) {
 // Goes to this tick, or to the nearer end of the voyage, with each throw up to then made.
 pub fn Play.wind_to(edit self, tick: Int) {
   first = @legs.first() else return
-  end = @end().voyage.tick
-
-  // A finished wheel that's running down is at the end already.
-  if tick >= end and @log.voyage.tick >= end { return }
-  moment = tick.clamp(first.tick(), end)
+  moment = tick.clamp(first.tick(), @end().voyage.tick)
   latest = @legs.last_where(leg => leg.tick() <= moment) else first
   @log = latest.at(moment)
 }

@@ -114,7 +114,7 @@ test "winding, waiting, throwing and taking back agree with sailing from the sta
         marks = [0, end, rng.below(end + 1), rng.below(end + 1)] + kept.map(toss => toss.tick)
         tick = marks[rng.below(marks.size)] + rng.below(3) - 1
         play.wind_to(tick)
-        if tick < end or now < end { now = tick.clamp(0, end) }
+        now = tick.clamp(0, end)
       }
     }
 

@@ -1,0 +1,193 @@
+import test_tabs { BrowserTab, css, wait }
+import ./helpers {
+  ferry_x, is_stopped, numbers_in, open_game, open_route, point_at, text_of, throw_at, wind_to,
+  wind_to_end,
+}
+
+with test_tabs
+
+// Route 4, with its first pail thrown.
+fn open_crossing() -> BrowserTab {
+  tab = open_route("Across the Pond")
+  throw_at(tab, 510, 120)
+  tab
+}
+
+// The same, with a second pail thrown at ten seconds.
+fn open_with_two_throws() -> BrowserTab {
+  tab = open_crossing()
+  wind_to(tab, "10")
+  throw_at(tab, 640, 160)
+  tab
+}
+
+fn reading(tab: BrowserTab) -> Text { text_of(tab, "#moment") }
+
+// The ferry, the drops in flight, in the buckets and in the pond, and the pails.
+fn instruments(tab: BrowserTab) -> Text {
+  "{text_of(tab, "#place")}, {tab.texts(css(".drops b")).join(" / ")}, {text_of(tab, "#pails")}"
+}
+
+fn marks(tab: BrowserTab) -> List<Text> {
+  List.filled_by(
+    tab.count(css(".marks span")),
+    number => tab.name_of(css(".marks span:nth-child({number + 1})")),
+  )
+}
+
+test "with nothing thrown, winding is disabled" {
+  tab = open_game()
+  controls = ["Time", "Earlier", "Later"]
+  expect controls.all(label => tab.is_disabled(label)) and reading(tab) == "0.00 s of 0.00 s"
+  throw_at(tab, 640, 160)
+  expect controls.all(label => tab.is_enabled(label))
+  tab.click(each("Take back", "Start over"))
+  expect controls.all(label => tab.is_disabled(label)) and marks(tab) == []
+}
+
+test "the slider has the time that's not yet watched, and follows running time" {
+  tab = open_crossing()
+  expect reading(tab) == "0.00 s of 16.29 s" and marks(tab) == ["Throw at 0.00 s", "Call at 5.99 s"]
+  wait(2s)
+  expect reading(tab) == "2.00 s of 16.29 s" and tab.value("Time") == "2"
+  expect tab.attribute("Time", "aria-valuetext") == "2.00 s of 16.29 s"
+}
+
+test "winding stops time, and the whole page shows the chosen moment" {
+  tab = open_crossing()
+  wind_to(tab, "5")
+  wait(1s)
+  expect is_stopped(tab) and reading(tab) == "5.00 s of 16.29 s"
+  expect instruments(tab) == "6.0 m west, 6 / 17 / 277, 2 left" and ferry_x(tab).is_near(360.0, 2.0)
+  expect text_of(tab, "#logged") == "Logbook, 5 s"
+
+  wind_to(tab, "5.9")
+  expect tab.count(css(".route .done, circle.call, .passenger")) == 0
+  tab.click("Later")
+  expect reading(tab) == "6.00 s of 16.29 s"
+    and tab.count(css(".route .done, circle.call, .passenger")) == 3
+  expect text_of(tab, "#commentary")
+    == "Called at Willow Wharf. Time stands still while you aim for Chapel Stairs."
+  tab.click("Earlier")
+  expect reading(tab) == "5.90 s of 16.29 s"
+  expect text_of(tab, "#commentary") == "Time stands still while you aim for Willow Wharf."
+
+  wind_to(tab, "0")
+  tab.click("Earlier")
+  expect reading(tab) == "0.00 s of 16.29 s"
+    and instruments(tab) == "mid-pond, 60 / 0 / 240, 2 left"
+}
+
+test "a throw that's wound back over stays ahead, and flies by itself when time gets there" {
+  set_time_limit(120s)
+  tab = open_with_two_throws()
+  expect reading(tab) == "10.00 s of 26.66 s"
+  wind_to(tab, "12")
+  expect instruments(tab) == "1.8 m west, 6 / 43 / 251, 1 left" and tab.count(css(".ahead")) == 0
+  wind_to(tab, "5")
+  expect instruments(tab) == "6.0 m west, 6 / 17 / 277, 2 left"
+    and reading(tab) == "5.00 s of 26.66 s"
+
+  point_at(tab, 700, 200)
+  tab.pointer_down()
+  point_at(tab, 700, 650)
+  tab.pointer_up()
+  expect marks(tab) == ["Throw at 0.00 s", "Throw at 10.00 s, still ahead", "Call at 5.99 s"]
+  expect tab.count(css(".ahead")) == 1
+
+  tab.click("Stop time")
+  wait(4900ms)
+  expect reading(tab) == "9.90 s of 26.66 s" and text_of(tab, "#pails") == "2 left"
+  wait(100ms)
+  expect instruments(tab) == "3.9 m west, 61 / 1 / 238, 1 left"
+  wait(18s)
+  expect reading(tab) == "26.66 s of 26.66 s" and text_of(tab, "#place") == "2.5 m east"
+}
+
+test "a new throw drops the throws ahead" {
+  tab = open_with_two_throws()
+  wind_to(tab, "5")
+  throw_at(tab, 640, 160)
+  expect reading(tab) == "5.00 s of 22.18 s" and not is_stopped(tab)
+  expect marks(tab)[..2] == ["Throw at 0.00 s", "Throw at 5.00 s"]
+    and tab.count(css(".marks .throw")) == 2
+  wind_to_end(tab)
+  expect instruments(tab) == "0.3 m west, 0 / 0 / 300, 1 left"
+  expect tab.count(css(".ending")) == 0 and not is_stopped(tab)
+}
+
+test "a becalmed voyage winds back, and Take back drops the latest throw made and those after it" {
+  tab = open_with_two_throws()
+  wind_to(tab, "12")
+  throw_at(tab, 900, 80)
+  wind_to_end(tab)
+  expect reading(tab) == "26.66 s of 26.66 s" and text_of(tab, ".ending h2") == "Becalmed"
+  wind_to(tab, "11")
+  expect tab.count(css(".ending")) == 0 and text_of(tab, "#pails") == "1 left"
+
+  tab.click("Take back")
+  expect reading(tab) == "10.00 s of 16.29 s"
+    and numbers_in(tab, ".target", "transform") == [640.0, 160.0]
+  expect instruments(tab) == "3.9 m west, 1 / 1 / 298, 2 left"
+  expect marks(tab) == ["Throw at 0.00 s", "Call at 5.99 s"]
+}
+
+test "winding to the last call earns the star, and winding back doesn't take it away" {
+  tab = open_crossing()
+  wind_to(tab, "14.2")
+  throw_at(tab, 640, 160)
+  expect reading(tab) == "14.20 s of 18.85 s" and tab.stored(:local, "record") is none
+  wind_to_end(tab)
+  expect text_of(tab, ".ending h2") == "Every call made" and not is_stopped(tab)
+  wind_to(tab, "5")
+  expect tab.count(css(".ending")) == 0 and text_of(tab, "#pails") == "2 left"
+  expect text_of(tab, "#stars") == "1 of 12"
+  tab.reload()
+  tab.click("Routes")
+  expect text_of(tab, "#result-3") == "Star for 2 pails"
+}
+
+test "while a finished wheel runs down, the slider stays at its end and steps count from there" {
+  tab = open_game()
+  throw_at(tab, 640, 160)
+  wind_to_end(tab)
+  called_at = ferry_x(tab)
+  wait(2s)
+  drifted_to = ferry_x(tab)
+  tab.click("Later")
+  expect reading(tab) == "4.56 s of 4.56 s" and ferry_x(tab) == drifted_to
+  expect drifted_to != called_at
+  tab.click("Earlier")
+  expect reading(tab) == "4.50 s of 4.56 s" and is_stopped(tab)
+  tab.click("Later")
+  expect ferry_x(tab) == called_at and not is_stopped(tab)
+}
+
+test "the miller's voyage winds from the outset, and earns nothing" {
+  tab = open_route("Across the Pond")
+  tab.click("Show me")
+  expect reading(tab) == "0.00 s of 21.05 s"
+  expect marks(tab) == [
+    "Throw at 0.00 s, still ahead",
+    "Throw at 16.29 s, still ahead",
+    "Call at 5.99 s",
+    "Call at 21.05 s",
+  ]
+  wind_to(tab, "10")
+  throw_at(tab, 640, 160)
+  wait(2s)
+  expect instruments(tab) == "3.9 m west, 1 / 1 / 298, 2 left" and tab.is_disabled("Take back")
+  wind_to_end(tab)
+  expect text_of(tab, ".ending h2") == "That's the miller's way"
+    and tab.stored(:local, "record") is none
+
+  // Running time gets to the second throw, and the miller aims it before it's made.
+  wind_to(tab, "16")
+  tab.click("Stop time")
+  wait(1s)
+  expect reading(tab) == "16.29 s of 21.05 s" and text_of(tab, "#pails") == "2 left"
+  wait(6s)
+  expect text_of(tab, ".ending h2") == "That's the miller's way"
+  tab.click("Routes")
+  expect text_of(tab, "#result-3") == "2 calls, 2 pails"
+}

@@ -1,14 +1,25 @@
 // Playing by keyboard. One list feeds both the keys and the help that describes them.
 import widgets/shortcuts { Command, Listener }
-import ./game
+import ./game { Step }
 
-pub type Order = nudge(x: Int, y: Int) | stop_time | hurry | take_back | start_over | put_down
+pub type Order =
+  | nudge(x: Int, y: Int)
+  | wind(Step)
+  | stop_time
+  | hurry
+  | take_back
+  | start_over
+  | put_down
 
 const step = 6
 
 pub const commands: List<Command<Order>> = [
   Command { id: :stop_time, label: "Stop or start time", keys: "p" },
   Command { id: :hurry, label: "Hurry", keys: "f" },
+  Command { id: :wind(:earlier), label: "A tenth of a second earlier", keys: "j" },
+  Command { id: :wind(:later), label: "A tenth of a second later", keys: "l" },
+  Command { id: :wind(:tick_earlier), label: "1/120 s earlier", keys: "shift+j" },
+  Command { id: :wind(:tick_later), label: "1/120 s later", keys: "shift+l" },
   Command { id: :take_back, label: "Take back a throw", keys: "z" },
   Command { id: :start_over, label: "Start over", keys: "r" },
   Command { id: :put_down, label: "Put the pail down", keys: "escape" },
@@ -27,8 +38,8 @@ var listener = Listener()
 pub fn press(event: KeyEvent) {
   order = @listener.press(event, commands + nudges) else return
 
-  // Only the aim keeps going while a key is held.
-  if event.repeat and order is not :nudge(_, _) { return }
+  // Only aiming and winding keep going while a key is held.
+  if event.repeat and order is not :nudge(_, _) | :wind(_) { return }
   match order {
     :nudge(x, y) => {
       if not game.can_throw { return }
@@ -37,6 +48,7 @@ pub fn press(event: KeyEvent) {
       // With the focus on the picture, Space throws, and doesn't press whichever button had it.
       Window.focus("stage")
     }
+    :wind(way) => game.wind(way)
     :stop_time => game.toggle_pause()
     :hurry => game.toggle_hurry()
     :take_back => game.take_back()

@@ -1,5 +1,5 @@
 import test_tabs { wait }
-import ./helpers { open_game, throw_at }
+import ./helpers { open_game, open_route, throw_at, wind_to, wind_to_end }
 
 data Ear {}
 
@@ -28,4 +28,22 @@ test "a muted page is silent, even after a reload" {
   tab.click("Unmute")
   throw_at(tab, 640, 160)
   expect Speaker.play.calls.size == 1
+}
+
+test "winding over a throw or a call is silent, and running time makes their sounds again" {
+  tab = open_route("Across the Pond")
+  throw_at(tab, 510, 120)
+  wind_to(tab, "5.9")
+  tab.click("Later")
+  wind_to(tab, "14.2")
+  throw_at(tab, 640, 160)
+  wind_to(tab, "0")
+  wind_to_end(tab)
+  wind_to(tab, "14")
+  expect Speaker.play.calls.map(call => call.args.noise) == [:slosh, :slosh]
+
+  tab.click("Stop time")
+  wait(5s)
+  heard = Speaker.play.calls.map(call => call.args.noise)
+  expect heard[2..].filter(noise => noise is not :plink(_)) == [:slosh, :bell(1), :peal]
 }

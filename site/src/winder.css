@@ -1,5 +1,5 @@
 .winder { --thumb: 1.1rem; display: flex; align-items: center; gap: 0.4rem; margin-top: 0.5rem; }
-button { flex: none; border-color: transparent; background: var(--panel); }
+button { flex: none; border-color: transparent; background: var(--panel); touch-action: none; }
 button:hover:enabled { background: #2d3860; }
 #moment { min-width: 7.6rem; color: var(--mist); font-size: 0.85rem; font-variant-numeric: tabular-nums; text-align: end; white-space: nowrap; }
 

@@ -1,9 +1,12 @@
 // The slider that winds time back and forth, and the buttons beside it.
 import icons { Icon }
-import ./game
+import ./game { Step }
 import ./rules/space { ticks_a_second }
 import ./rules/tenths { nearest_stop }
 import ./words
+
+const delay_before_repeats = 400ms
+const time_between_repeats = 50ms
 
 fn seconds(tick: Int) -> F64 { (F64(tick) / F64(ticks_a_second)).round_to(3) }
 
@@ -12,18 +15,24 @@ fn drag_to(time: F64) {
   game.wind_to(nearest_stop(tick, game.end))
 }
 
+// Left to itself, the slider would move by a hundredth of its length, and the arrows would aim too.
+fn wind_by_key(event: KeyEvent) {
+  if event.ctrl or event.alt or event.meta { return }
+  match event.key {
+    "ArrowLeft" | "ArrowDown" => game.wind(if event.shift { :tick_earlier } else { :earlier })
+    "ArrowRight" | "ArrowUp" => game.wind(if event.shift { :tick_later } else { :later })
+    else => return
+  }
+
+  event.prevent_default()
+  event.stop_propagation()
+}
+
 pub view Winder() {
   live reading = "{words.time_of(game.moment)} of {words.time_of(game.end)}"
 
   <div id="winder" class="winder">
-    <button
-      class="icon"
-      aria-label="Earlier"
-      disabled={not game.has_throws}
-      on.click={game.wind(:earlier)}
-    >
-      <Icon name={icons.step_back}/>
-    </button>
+    <StepButton label="Earlier" step={:earlier}><Icon name={icons.step_back}/></StepButton>
     <div class="rail">
       <input
         id="time"
@@ -37,19 +46,51 @@ pub view Winder() {
         disabled={not game.has_throws}
         value={seconds(game.moment)}
         on.input={drag_to(value)}
+        on.keydown={wind_by_key(event)}
       />
       <Marks/>
     </div>
-    <button
-      class="icon"
-      aria-label="Later"
-      disabled={not game.has_throws}
-      on.click={game.wind(:later)}
-    >
-      <Icon name={icons.step_forward}/>
-    </button>
+    <StepButton label="Later" step={:later}><Icon name={icons.step_forward}/></StepButton>
     <span id="moment">{@reading}</span>
   </div>
+}
+
+// A click takes one step, and holding the button down takes one after another.
+view StepButton(label: Str, step: Step, children: view()) {
+  var has_repeated = false
+
+  action repeat() {
+    restart if running
+
+    @has_repeated = false
+    await sleep(delay_before_repeats)
+    while game.can_wind {
+      @has_repeated = true
+      game.wind(step)
+      await sleep(time_between_repeats)
+    }
+  }
+
+  // A button that's let go in another window is never reported.
+  task let_go_on_leaving {
+    loop {
+      await Window.wait_for(["blur"])
+      repeat.stop()
+    }
+  }
+
+  <button
+    class="icon"
+    aria-label={label}
+    disabled={not game.has_throws}
+    on.pointerdown={if event.button == 0 { repeat() }}
+    on.pointerup={repeat.stop()}
+    on.pointerleave={repeat.stop()}
+    // A hold ends with a click too. One that comes from a key has a count of 0.
+    on.click={if not @has_repeated or event.click_count == 0 { game.wind(step) }}
+  >
+    children()
+  </button>
 }
 
 view Marks() {

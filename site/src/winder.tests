@@ -191,3 +191,92 @@ test "the miller's voyage winds from the outset, and earns nothing" {
   tab.click("Routes")
   expect text_of(tab, "#result-3") == "2 calls, 2 pails"
 }
+
+test "J and L go by tenths, or by ticks with Shift, and stop at either end" {
+  tab = open_crossing()
+  wind_to(tab, "5.9")
+  for (key, time, calls) in [
+    ("l", "6.00", 1), ("shift+j", "5.99", 1), ("shift+j", "5.98", 0), ("j", "5.90", 0),
+    ("shift+l", "5.91", 0), ("l", "6.00", 1),
+  ] {
+    tab.press_in(css("#stage"), key)
+    expect reading(tab) == "{time} s of 16.29 s" and tab.count(css(".route .done")) == calls
+  }
+
+  for (from, key, time) in [("0.1", "j", "0.00"), ("16.2", "l", "16.29")] {
+    wind_to(tab, from)
+    for held in ["", "", "shift+"] {
+      tab.press("{held}{key}")
+      expect reading(tab) == "{time} s of 16.29 s"
+    }
+  }
+}
+
+test "the arrow keys wind while the slider has the focus, and winding keeps the aim" {
+  tab = open_crossing()
+  wind_to(tab, "5")
+  for (key, time) in [
+    ("right", "5.10"), ("up", "5.20"), ("shift+left", "5.19"), ("down", "5.10"), ("left", "5.00"),
+    ("shift+right", "5.01"), ("end", "16.29"), ("home", "0.00"),
+  ] {
+    tab.press_in("Time", key)
+    expect reading(tab) == "{time} s of 16.29 s" and tab.is_focused("Time")
+    expect numbers_in(tab, ".target", "transform") == [510.0, 120.0]
+  }
+}
+
+test "a winding key repeats while it's held" {
+  tab = open_crossing()
+  tab.key_down("l")
+  for _ in 0..3 { tab.key_repeat("l") }
+  tab.key_up("l")
+  expect reading(tab) == "0.40 s of 16.29 s"
+}
+
+type Release = let_go | slide_off | other_window
+
+test "a winding button repeats until it's let go, and then takes no further step" {
+  tab = open_crossing()
+  wind_to(tab, "5")
+  tab.hover("Later")
+  tab.pointer_down()
+
+  // It steps after 400, 450 and 500 ms.
+  wait(520ms)
+  match each(Release.let_go, Release.slide_off, Release.other_window) {
+    :let_go => tab.pointer_up()
+    :slide_off => tab.hover("Hurry")
+    :other_window => {
+      tab.hide()
+      tab.show()
+    }
+  }
+
+  wait(1s)
+  expect reading(tab) == "5.30 s of 16.29 s"
+  tab.press_in("Later", "enter")
+  expect reading(tab) == "5.40 s of 16.29 s"
+}
+
+test "nothing winds while the pail is held" {
+  tab = open_crossing()
+  wind_to(tab, "5")
+  point_at(tab, 640, 160)
+  tab.pointer_down()
+  for key in ["j", "l", "shift+l"] { tab.press(key) }
+  for key in ["right", "end"] { tab.press_in("Time", key) }
+  tab.press_in("Later", "enter")
+  expect reading(tab) == "5.00 s of 16.29 s" and tab.value("Time") == "5"
+  tab.pointer_up()
+  expect reading(tab) == "5.00 s of 22.18 s"
+}
+
+test "nothing winds behind a dialog, even a button that was already down" {
+  tab = open_crossing()
+  tab.hover("Later")
+  tab.pointer_down()
+  tab.press_in(each("Routes", "How to play"), "enter")
+  tab.press("l")
+  wait(1s)
+  expect reading(tab) == "0.00 s of 16.29 s"
+}

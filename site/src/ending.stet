@@ -2,6 +2,7 @@
 import icons { Icon }
 import ./game
 import ./rules/record { award_for }
+import ./winder
 import ./words
 
 pub view Ending() {
@@ -28,7 +29,7 @@ view Finished() {
     if not game.has_next_level { <p>"That was the last route, and the ferry can rest."</p> }
     <div class="buttons">
       if game.has_next_level {
-        <button class="primary" autofocus on.click={game.start_next()}>"Next route"</button>
+        <MainButton on.click={game.start_next()}>"Next route"</MainButton>
       }
       <button on.click={game.start_over()}>"Play again"</button>
     </div>
@@ -41,7 +42,7 @@ view Demonstrated() {
     <h2>"That's the miller's way"</h2>
     <p>"There are others. A cross will mark where the first pail was aimed."</p>
     <div class="buttons">
-      <button class="primary" autofocus on.click={game.start_over()}>"My turn"</button>
+      <MainButton on.click={game.start_over()}>"My turn"</MainButton>
     </div>
   </section>
 }
@@ -54,8 +55,15 @@ view Stranded() {
       "The ferry made {game.voyage.calls} of {game.voyage.route.size.with_noun("call", "calls")}."
     </p>
     <div class="buttons">
-      <button class="primary" autofocus on.click={game.take_back()}>"Rethrow the last pail"</button>
+      <MainButton on.click={game.take_back()}>"Rethrow the last pail"</MainButton>
       <button on.click={game.start_over()}>"Try again"</button>
     </div>
   </section>
+}
+
+// This takes the focus as the card appears, unless that would take it from someone who is winding.
+view MainButton(children: view(), ...button) {
+  var takes_focus = not winder.has_focus()
+
+  <button class="primary" autofocus={@takes_focus} ...>children()</button>
 }

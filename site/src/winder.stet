@@ -15,6 +15,15 @@ fn drag_to(time: F64) {
   game.wind_to(nearest_stop(tick, game.end))
 }
 
+// Taking hold of the slider stops time, or the thumb would run out from under the pointer.
+fn grab(event: PointerEvent) {
+  if event.button != 0 or not game.can_wind { return }
+  game.wind_to(game.moment)
+
+  // A finger doesn't bring the focus by itself.
+  Window.focus("time")
+}
+
 // Left to itself, the slider would move by a hundredth of its length, and the arrows would aim too.
 fn wind_by_key(event: KeyEvent) {
   if event.ctrl or event.alt or event.meta { return }
@@ -27,6 +36,8 @@ fn wind_by_key(event: KeyEvent) {
   event.prevent_default()
   event.stop_propagation()
 }
+
+pub fn has_focus() -> Bool { not Window.find("#winder :focus", "id").is_empty() }
 
 pub view Winder() {
   live reading = "{words.time_of(game.moment)} of {words.time_of(game.end)}"
@@ -45,6 +56,7 @@ pub view Winder() {
         step="any"
         disabled={not game.has_throws}
         value={seconds(game.moment)}
+        on.pointerdown={grab(event)}
         on.input={drag_to(value)}
         on.keydown={wind_by_key(event)}
       />

@@ -280,3 +280,124 @@ test "nothing winds behind a dialog, even a button that was already down" {
   wait(1s)
   expect reading(tab) == "0.00 s of 16.29 s"
 }
+
+// How many pixels along the slider a place is, given as a fraction of the voyage.
+fn along(tab: BrowserTab, fraction: F64) -> F64 {
+  (slider, rail) = (tab.bounding_box("Time"), tab.bounding_box(css(".marks")))
+  rail.x - slider.x + rail.width * fraction
+}
+
+fn take_hold(tab: BrowserTab, is_touch: Bool, fraction: F64) {
+  if is_touch {
+    tab.finger_down("Time", along(tab, fraction), 18.0)
+  } else {
+    tab.point_at("Time", along(tab, fraction), 18.0)
+    tab.pointer_down()
+  }
+}
+
+fn drag(tab: BrowserTab, is_touch: Bool, fraction: F64, y: F64 = 18.0) {
+  x = along(tab, fraction)
+  if is_touch { tab.finger_move("Time", x, y) } else { tab.point_at("Time", x, y) }
+}
+
+fn let_go(tab: BrowserTab, is_touch: Bool) {
+  if is_touch { tab.finger_up() } else { tab.pointer_up() }
+}
+
+test "a drag stops time, lands on tenths or the end, and neither aims nor throws" {
+  set_time_limit(120s)
+  is_touch = each(false, true)
+  tab = open_crossing()
+  take_hold(tab, is_touch, 0.0)
+  wait(1s)
+  expect is_stopped(tab) and reading(tab) == "0.00 s of 16.29 s"
+  for (fraction, time) in [(0.25, "4.10"), (0.498, "8.10"), (1.01, "16.29"), (0.307, "5.00")] {
+    drag(tab, is_touch, fraction)
+    expect reading(tab) == "{time} s of 16.29 s"
+  }
+
+  // This is up in the picture's sky.
+  drag(tab, is_touch, 0.307, y: -400.0)
+  let_go(tab, is_touch)
+  expect instruments(tab) == "6.0 m west, 6 / 17 / 277, 2 left" and tab.value("Time") == "5"
+  expect numbers_in(tab, ".target", "transform") == [510.0, 120.0]
+}
+
+test "dragging to a mark goes to its moment" {
+  tab = open_with_two_throws()
+  for (mark, time) in [(".marks .call", "6.00"), (".marks .ahead", "10.00")] {
+    (box, slider) = (tab.bounding_box(css(mark)), tab.bounding_box("Time"))
+    tab.point_at("Time", box.x + box.width / 2.0 - slider.x, 5.0)
+    tab.pointer_down()
+    tab.pointer_up()
+    expect reading(tab) == "{time} s of 26.66 s"
+  }
+}
+
+type Card = finished | becalmed | demonstrated
+
+test "no card interrupts a drag, or takes the slider's focus" {
+  set_time_limit(120s)
+  is_touch = each(false, true)
+  tab = open_game()
+  match each(Card.finished, Card.becalmed, Card.demonstrated) {
+    :finished => throw_at(tab, 640, 160)
+    :becalmed => for _ in 0..3 { throw_at(tab, 310, 450) }
+    :demonstrated => tab.click("Show me")
+  }
+
+  take_hold(tab, is_touch, 0.0)
+  drag(tab, is_touch, 1.01)
+  wait(500ms)
+  expect tab.count(css(".ending")) == 1 and tab.is_focused("Time") and not is_stopped(tab)
+  drag(tab, is_touch, 0.5)
+  expect tab.count(css(".ending")) == 0 and is_stopped(tab)
+  drag(tab, is_touch, 1.01)
+  let_go(tab, is_touch)
+  expect tab.count(css(".ending")) == 1 and tab.is_focused("Time")
+
+  // Nor does the card snatch the focus once it has moved on.
+  tab.focus("Hurry")
+  expect tab.is_focused("Hurry")
+}
+
+test "pressing Later past the end doesn't press the card's button" {
+  tab = open_game()
+  throw_at(tab, 640, 160)
+  wind_to(tab, "4.5")
+  tab.focus("Later")
+  for _ in 0..2 { tab.press("enter") }
+  expect text_of(tab, ".brief h2") == "Evensong" and text_of(tab, "#stars") == "1 of 12"
+}
+
+test "L brings the card as waiting does, and after J the picture has the focus again" {
+  tab = open_game()
+  throw_at(tab, 640, 160)
+  wait(4500ms)
+  tab.press("l")
+  expect tab.is_focused("Next route")
+  for key in ["j", "space"] { tab.press(key) }
+  expect text_of(tab, "#pails") == "1 left"
+}
+
+test "a drag does nothing once a dialog has opened, or a finger has picked up the pail" {
+  tab = open_crossing()
+  take_hold(tab, false, 0.307)
+  if each(false, true) {
+    tab.press_in("Routes", "enter")
+    tab.point_at(css("dialog"), 500.0, 100.0)
+  } else {
+    tab.finger_down(css("#stage svg"), 640.0, 160.0)
+    drag(tab, false, 0.8)
+  }
+
+  expect reading(tab) == "5.00 s of 16.29 s"
+}
+
+test "the keys still work after they've disabled the slider that had the focus" {
+  tab = open_crossing()
+  tab.press_in("Time", "z")
+  for key in ["left", "space"] { tab.press(key) }
+  expect text_of(tab, "#pails") == "2 left"
+}

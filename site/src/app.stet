@@ -8,7 +8,7 @@ import ./panel { Instruments, Route }
 import ./progress
 import ./rules/leg { Leg }
 import ./rules/levels { levels }
-import ./rules/logbook { forecast }
+import ./rules/outlook { look_ahead }
 import ./rules/play { Play }
 import ./rules/voyage { Voyage }
 import ./sound
@@ -30,7 +30,7 @@ claim never uses Storage.set except [progress.note_finish, sound.toggle]
 
 // Time moves only in `tick` and `jump_to`, which can't be called while the pail is held. The rest
 // run a copy.
-claim never uses Voyage.advance except [game.tick, game.jump_to, forecast, Leg.new, Play.new]
+claim never uses Voyage.advance except [game.tick, game.jump_to, look_ahead, Leg.new, Play.new]
 
 view Page() {
   <main class="dark" on.keydown={keys.press(event)} on.pointerdown={stage.note_press(event)}>

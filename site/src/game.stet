@@ -2,6 +2,7 @@
 import ./progress
 import ./ripples
 import ./rules/levels { levels }
+import ./rules/outlook { look_ahead }
 import ./rules/pail { Aim, pailful }
 import ./rules/play { Play }
 import ./rules/space { ticks_a_second }
@@ -62,6 +63,7 @@ live is_aiming = @can_throw and match @grip {
 
 live millers_aim = @play.millers_aim()
 pub live shown_aim: Aim? = if @is_aiming { @aim } else { @millers_aim }
+pub live outlook = @shown_aim.map(target => look_ahead(@voyage, target))
 
 // The clock also stops when nothing is moving, so a page that's left open does no work.
 live is_running = not @is_holding and not @play.log.voyage.is_still() and @millers_aim is none

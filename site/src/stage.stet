@@ -5,6 +5,7 @@ import ./ripples
 import ./rules/pail { Aim }
 import ./rules/space { scene_height, scene_width }
 import ./scene/scene { Scene }
+import ./words
 
 // Nothing is thrown from below this line, so a click on a landing or the ferry doesn't waste a
 // pail.
@@ -92,10 +93,14 @@ pub view Stage() {
       <Scene
         voyage={game.voyage}
         aim={game.shown_aim}
+        future={game.outlook?.first_seconds}
         earlier_aim={game.earlier_aim}
         ripples={ripples.recent}
       />
     </svg>
+    <p id="promise" aria-live="polite">
+      if game.outlook is some(outlook) { <span>{words.promise(outlook.outcome)}</span> }
+    </p>
     <Ending/>
   </div>
 }

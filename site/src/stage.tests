@@ -1,5 +1,7 @@
 import test_tabs { BrowserTab, css, wait }
-import ./helpers { drops_drawn, ferry_x, numbers_in, open_game, point_at, throw_at }
+import ./helpers {
+  drops_drawn, ferry_x, numbers_in, open_game, open_route, point_at, text_of, throw_at, wind_to,
+}
 
 with test_tabs
 
@@ -117,6 +119,50 @@ test "a forecast made partway along numbers its calls by their places on the rou
   point_at(tab, 310, 450)
   tab.pointer_down()
   expect tab.texts(css(".forecast .call")) == ["2"]
+}
+
+test "the page says what a throw will do, and that changes as time is wound" {
+  tab = open_route("Across the Pond")
+  point_at(tab, 510, 120)
+  expect text_of(tab, "#promise") == "This throw makes 1 call."
+  throw_at(tab, 510, 120)
+  expect tab.count(css("#promise span, .course")) == 0
+
+  // The Willow Wharf has been called by now, and isn't counted.
+  wind_to(tab, "14.1")
+  point_at(tab, 640, 160)
+  expect text_of(tab, "#promise") == "This throw makes no calls."
+  tab.press("l")
+  expect text_of(tab, "#promise") == "This throw finishes the route."
+
+  // The winning throw is ahead now, but another would drop it.
+  throw_at(tab, 640, 160)
+  wind_to(tab, "14.1")
+  point_at(tab, 310, 450)
+  expect text_of(tab, "#promise") == "This throw makes no calls."
+}
+
+test "the page tells of a winning call that's too late for the dotted line" {
+  tab = open_route("The Forgotten Hat")
+  point_at(tab, 650, 160)
+  expect tab.texts(css(".forecast .call")) == ["1", "2"]
+  expect text_of(tab, "#promise") == "This throw finishes the route."
+  throw_at(tab, 650, 160)
+  expect text_of(tab, "#moment") == "0.00 s of 10.96 s"
+}
+
+test "the miller's aim is told of too, as if it were the last" {
+  tab = open_route("Across the Pond")
+  tab.click("Show me")
+  expect text_of(tab, "#promise") == "This throw makes 1 call."
+}
+
+test "a press on what the page says of a throw is a press in the sky" {
+  tab = open_game()
+  (words, picture) = (tab.bounding_box(css("#promise")), tab.bounding_box(css("#stage > svg")))
+  expect words.overlaps(picture)
+  press_window(tab, false, words.x + words.width / 2.0, words.y + words.height / 2.0)
+  expect drops_drawn(tab) == 60
 }
 
 test "leaving the window with the pail in hand puts it down" {

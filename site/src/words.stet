@@ -1,6 +1,7 @@
 // What the page says about a voyage.
 import ./rules/ferry { Landing }
 import ./rules/logbook { Logbook, News }
+import ./rules/outlook { Outcome }
 import ./rules/space { meter, ticks_a_second, turn }
 import ./rules/voyage { Voyage }
 
@@ -55,6 +56,14 @@ fn advice(voyage: Voyage, is_holding: Bool, is_watching: Bool) -> Text {
 
 pub fn commentary(log: Logbook, is_holding: Bool, is_watching: Bool) -> Text {
   "{report(log.news)} {advice(log.voyage, is_holding, is_watching)}".trim()
+}
+
+pub fn promise(outcome: Outcome) -> Text {
+  match outcome {
+    :calls(0) => "This throw makes no calls."
+    :calls(count) => "This throw makes {count.with_noun("call", "calls")}."
+    :finish => "This throw finishes the route."
+  }
 }
 
 // How the player's count of pails compares with the miller's.

@@ -12,6 +12,7 @@ expect [0, 1, 3, 718, 719, 1200, 2661].map(time_of)
 expect report(:too_fast(:inn)) == "Too fast past Otter Inn."
 expect report(:fell_short(:inn, 1)) == "Stopped 0.1 m short of Otter Inn."
 expect report(:overshot(:inn, 3 * meter / 2)) == "Stopped 1.5 m beyond Otter Inn."
+expect promise(:calls(2)) == "This throw makes 2 calls."
 expect verdict(2, 3) == "You threw 2 pails. Even the miller needs 3!"
 
 expect [0, 1, 2].map(stop => is_clockwise_to([:inn, :orchard, :chapel], stop))

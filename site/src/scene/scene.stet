@@ -1,7 +1,7 @@
 // The whole picture, from back to front.
 import ../ripples { Ripple }
 import ../rules/ferry { Landing }
-import ../rules/logbook { forecast }
+import ../rules/logbook { Logbook }
 import ../rules/pail { Aim }
 import ../rules/voyage { Voyage }
 import ./backdrop { Backdrop }
@@ -10,7 +10,7 @@ import ./crossing { Ferry, Jetty, Rope }
 import ./throwing { Arc, EarlierAim, Miller, Ripples, Spray }
 import ./waterwheel { Waterwheel }
 
-pub view Scene(voyage: Voyage, aim: Aim?, earlier_aim: Aim?, ripples: [Ripple]) {
+pub view Scene(voyage: Voyage, aim: Aim?, future: Logbook?, earlier_aim: Aim?, ripples: [Ripple]) {
   <Backdrop/>
   for landing in Landing.all {
     <Jetty landing={landing} is_next={voyage.next_landing() == landing}/>
@@ -21,9 +21,7 @@ pub view Scene(voyage: Voyage, aim: Aim?, earlier_aim: Aim?, ripples: [Ripple]) 
   <Miller pails_left={voyage.pails_left} is_aiming={aim is not none}/>
   <Spray drops={voyage.water.flight}/>
   if earlier_aim is some(earlier) { <EarlierAim aim={earlier}/> }
-  if aim is some(target) {
-    <Arc aim={target}/>
-    <Course future={forecast(voyage, target)}/>
-  }
+  if aim is some(target) { <Arc aim={target}/> }
+  if future is some(log) { <Course future={log}/> }
   <Ferry position={voyage.ferry()} passengers={voyage.calls}/>
 }

@@ -2,7 +2,7 @@
 import ./ferry { Landing }
 import ./flow { Sweep }
 import ./pail { Aim, pailful }
-import ./space { meter, ticks_a_second }
+import ./space { Point, meter, ticks_a_second }
 import ./water { Leak, Water }
 import ./wheel { Wheel, pull_of }
 
@@ -19,7 +19,11 @@ pub type Voyage {
   pub readonly pails_left: Int = pail_count,
   pub readonly calls: Int = 0,
   pub readonly tick: Int = 0,
+
+  // Each tick needs these from the tick before, and aiming runs thousands of ticks in a frame.
+  mouths: List<Point>,
 }
+  claim @mouths == @wheel.mouths()
   claim 0 <= @calls <= @route.size and 0 <= @pails_left <= pail_count
   // There's always enough in the pond to fill the pails that are left.
   claim @water.pond >= @pails_left * pailful
@@ -41,7 +45,7 @@ pub fn Voyage.new(take route: List<Landing>, leak: Leak) -> Voyage {
   claim result.calls == 0 and result.pails_left == 3 and result.ferry() == 0
   claim result.route == route and result.leak == leak and result.tick == 0
 
-  Voyage { route, leak, wheel: Wheel(), water: Water() }
+  Voyage { route, leak, wheel: Wheel(), water: Water(), mouths: Wheel().mouths() }
 }
 
 pub fn Voyage.ferry(self) -> Int { ferry.position(@wheel) }
@@ -114,9 +118,11 @@ pub fn Voyage.advance(edit self) {
   claim @wheel.follows(old @wheel, pull_of(old @water.loads(), old @wheel.mouths()))
   claim Sweep { before: old @wheel.mouths(), after: @wheel.mouths() }.leads(old @water, @water)
 
-  (next, from, mouths) = (@next_landing(), @ferry(), @wheel.mouths())
+  (next, from) = (@next_landing(), @ferry())
   @wheel.advance(@water.loads())
-  @water.advance(@leak, mouths, @wheel.mouths())
+  mouths = @wheel.mouths()
+  @water.advance(@leak, @mouths, mouths)
+  @mouths = mouths
   if next is some(landing) and landing.is_called_at(from, ferry.position(@wheel)) { @calls += 1 }
   @tick += 1
 }

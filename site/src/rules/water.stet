@@ -72,6 +72,7 @@ pub fn Water.advance(edit self, leak: Leak, before: [Point], after: [Point]) {
   for number in 0..bucket_count {
     invariant Sweep { before, after }.has_leaked(number, flown, self)
 
+    if @buckets[number].drops == 0 { continue }
     hole = after[number].plus(Point { y: bucket_depth })
     @seep(number, leak, Drop { at: hole, velocity: after[number].minus(before[number]) })
   }
@@ -106,15 +107,15 @@ fn mouth_entered(from: Point, to: Point, before: [Point], after: [Point]) -> Int
   require before.size == bucket_count and after.size == bucket_count
 
   for number, mouth in after {
-    is_over = (to.x - mouth.x).abs() <= bucket_width / 2
-    if is_over and from.y < before[number].y and to.y >= mouth.y { return number }
+    has_gone_by = to.y >= mouth.y and from.y < before[number].y
+    if has_gone_by and (to.x - mouth.x).abs() <= bucket_width / 2 { return number }
   }
 
   none
 }
 
 fn Water.seep(edit self, number: Int, leak: Leak, drip: Drop) {
-  require 0 <= number < bucket_count
+  require 0 <= number < bucket_count and @buckets[number].drops > 0
   claim @pond == old @pond
   claim every other in 0..bucket_count { other == number or @buckets[other] == old @buckets[other] }
   claim if @buckets[number].drops == old @buckets[number].drops {
@@ -124,7 +125,6 @@ fn Water.seep(edit self, number: Int, leak: Leak, drip: Drop) {
   }
 
   edit bucket = @buckets[number]
-  if bucket.drops == 0 { return }
   bucket.pressure += bucket.drops + leak.base
   if bucket.pressure < leak.threshold { return }
   bucket.pressure -= leak.threshold

@@ -34,11 +34,12 @@ pub fn Wheel.mouths(self) -> List<Point> {
   claim result.size == bucket_count
   claim every mouth in result { (mouth.x - hub.x).abs() <= radius }
 
-  spacing = turn / bucket_count
-  List.filled_by(bucket_count, bucket => on_rim(@turning + bucket * spacing + spacing / 2))
+  List.filled_by(bucket_count, bucket => @mouth(bucket))
 }
 
-fn on_rim(angle: Int) -> Point {
+fn Wheel.mouth(self, bucket: Int) -> Point {
+  spacing = turn / bucket_count
+  angle = @turning + bucket * spacing + spacing / 2
   Point { x: hub.x + sine_times(radius, angle), y: hub.y - sine_times(radius, angle + turn / 4) }
 }
 
@@ -76,11 +77,11 @@ pub fn Wheel.advance(edit self, loads: [Int]) {
   }
 
   var torque = 0
-  for bucket, mouth in @mouths() {
+  for bucket, load in loads {
     invariant if are_possible(loads) { torque.abs() <= bucket * bucket_capacity * radius }
     invariant torque == pull_of(loads[..bucket], @mouths())
 
-    torque += loads[bucket] * (mouth.x - hub.x)
+    if load != 0 { torque += load * (@mouth(bucket).x - hub.x) }
   }
 
   @speed = slowed(@speed + torque / inertia)

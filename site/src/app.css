@@ -41,5 +41,47 @@ h2 { margin: 0.1rem 0 0.2rem; font: 600 1.25rem var(--font-heading); }
 @media (max-width: 52rem) {
   main { grid-template-columns: minmax(0, var(--picture-width)); align-content: start; padding: 0.5rem; }
   h1 { font-size: 1.2rem; }
-  #commentary { min-height: 3.2rem; font-size: 1rem; }
+  #commentary { min-height: 3.2rem; padding-top: 0.2rem; font-size: 1rem; }
+}
+
+/* The stage runs behind the slider and the buttons, so its card can come after them and move neither. */
+@media (max-width: 52rem) and (height > 32rem), (width < 38rem) {
+  .play { display: grid; grid-template: repeat(5, auto) / minmax(0, 1fr); }
+  .play > :global(*) { grid-column: 1; }
+  .play > :global(.stage) { grid-row: 1 / -1; display: grid; grid-template-rows: subgrid; }
+  .play > :global(.winder) { grid-row: 2; position: relative; }
+  #commentary { grid-row: 3; position: relative; }
+  .play > :global(.controls) { grid-row: 4; position: relative; }
+}
+
+/* On a phone that's on its side, the picture and the slider take the whole height, and the rest is beside them. */
+@media (max-height: 32rem) and (min-width: 38rem) {
+  main {
+    --picture-width: calc((100dvh - 3.75rem) * 1200 / 760);
+    --side-width: 19.5rem;
+    --side-gap: 0.6rem;
+    --header-height: 2.25rem;
+
+    grid-template:
+      "stage header" var(--header-height)
+      "stage aside" minmax(0, 1fr)
+      "stage commentary" auto
+      "stage controls" 0.5rem
+      "winder controls" auto
+      / minmax(0, var(--picture-width)) var(--side-width);
+    gap: 0 var(--side-gap);
+    height: 100dvh;
+    padding: 0.5rem;
+  }
+
+  header { grid-area: header; }
+  header h1 { flex: 1; font-size: 0.9rem; line-height: 1.05; }
+  #stars { padding: 0; font-size: 0.8rem; }
+  .wide-only { display: none; }
+  .play { display: contents; }
+  .play > :global(.stage) { grid-area: stage; align-self: start; }
+  .play > :global(.winder) { grid-area: winder; }
+  .play > :global(.controls) { grid-area: controls; }
+  #commentary { grid-area: commentary; min-height: 3.1rem; font-size: 0.85rem; }
+  aside { grid-area: aside; overflow-y: auto; border-radius: 14px; }
 }

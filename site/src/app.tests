@@ -1,5 +1,7 @@
-import test_tabs { css, open_tab, role, wait }
-import ./helpers { drops_drawn, ferry_x, open_game, point_at, text_of, throw_at }
+import test_tabs { BoundingBox, BrowserTab, css, open_tab, role, wait }
+import ./helpers {
+  drops_drawn, ferry_x, open_game, open_route, point_at, text_of, throw_at, wind_to, wind_to_end,
+}
 
 with test_tabs
 
@@ -88,5 +90,63 @@ test "no voyage goes on behind a dialog, whoever is sailing and whatever is held
     expect tab.count(css("dialog")) == 1
     expect (text_of(tab, "#pails"), tab.attribute(css(".spray"), "d")) == covered
     tab.close()
+  }
+}
+
+fn is_within(inner: BoundingBox, outer: BoundingBox) -> Bool {
+  outer.x <= inner.x <= outer.x + outer.width - inner.width
+    and outer.y <= inner.y <= outer.y + outer.height - inner.height
+}
+
+fn playing_parts(tab: BrowserTab) -> List<BoundingBox> {
+  tab.bounding_boxes(
+    css("#stage > svg, #time, #moment, .winder button, .controls button, header button")
+  )
+}
+
+test "the picture, the slider and the buttons fit, and the card neither moves nor hides them" {
+  set_time_limit(120s)
+  (width, height) = each((390, 800), (844, 390), (1280, 800))
+  window = BoundingBox { x: 0.0, y: 0.0, width: F64(width), height: F64(height) }
+
+  // This has the longest list of calls.
+  tab = open_route("Cold Feet")
+  tab.resize(width, height)
+  expect playing_parts(tab).size == 13 and playing_parts(tab).all(part => is_within(part, window))
+
+  // This way of finishing it brings the tallest card.
+  for (time, x, y) in [("", 620, 120), ("7.9", 680, 160), ("18.8", 590, 160)] {
+    if time != "" { wind_to(tab, time) }
+    throw_at(tab, x, y)
+  }
+
+  parts = playing_parts(tab)
+  wind_to_end(tab)
+  wait(1s)
+  card = tab.bounding_box(css(".ending"))
+  expect text_of(tab, ".ending h2") == "Every call made" and is_within(card, window)
+  expect playing_parts(tab) == parts and parts.all(part => is_within(part, window))
+  for part in tab.bounding_boxes(css(".wheel .rim, .bucket, .winder, #commentary, .controls")) {
+    expect not card.overlaps(part)
+  }
+
+  expect not tab.overflows_horizontally(css("html, .controls button"))
+  tab.click("Play again")
+}
+
+test "on a phone, the forecast's figures can be read, and even its last lantern is in the picture" {
+  (width, height) = each((390, 800), (844, 390))
+  tab = open_route("The Forgotten Hat")
+  tab.resize(width, height)
+  throw_at(tab, 650, 160)
+
+  // A pail that misses leaves the last call at 10.96 s, which is now at the end of the line.
+  wind_to(tab, "1")
+  point_at(tab, 310, 450)
+  expect tab.texts(css(".forecast text")) == ["now", "5 s", "10 s", "1", "2", "3"]
+  for figure in tab.bounding_boxes(css(".forecast text")) { expect figure.height >= 13.0 }
+  picture = tab.bounding_box(css("#stage > svg"))
+  for lantern in tab.bounding_boxes(css(".forecast .call text")) {
+    expect is_within(lantern, picture)
   }
 }

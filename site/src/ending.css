@@ -28,8 +28,12 @@ button:not(.primary) { background: #2d3860; }
   from { opacity: 0; translate: 0 -0.75rem; }
 }
 
-/* A small picture has no room for the card, so it goes underneath. */
-@media (max-width: 52rem) {
-  .ending { position: static; width: auto; margin-top: 0.5rem; background: var(--panel); }
+/* A small picture has no room for the card, so it goes under the buttons, or else beside the picture. */
+@media (max-width: 52rem), (max-height: 32rem) {
+  .ending { position: static; grid-row: -2; width: auto; margin-top: 0.5rem; background: var(--panel); }
   .medal { display: none; }
+}
+
+@media (max-height: 32rem) and (min-width: 38rem) {
+  .ending { position: absolute; top: var(--header-height); left: calc(100% + var(--side-gap)); z-index: 1; width: var(--side-width); margin: 0; box-shadow: 0 0.5rem var(--night); }
 }

@@ -8,8 +8,8 @@ input { display: block; width: 100%; height: 2.25rem; margin: 0; padding: 0; bac
 input:enabled { cursor: pointer; }
 input::-webkit-slider-runnable-track { height: 4px; border-radius: 2px; background: #4a5688; }
 input::-moz-range-track { height: 4px; border-radius: 2px; background: #4a5688; }
-input::-webkit-slider-thumb { width: var(--thumb); height: var(--thumb); margin-top: calc(2px - var(--thumb) / 2); border: 0; border-radius: 50%; background: #dfe8ff; appearance: none; }
-input::-moz-range-thumb { width: var(--thumb); height: var(--thumb); border: 0; border-radius: 50%; background: #dfe8ff; }
+input::-webkit-slider-thumb { width: var(--thumb); height: var(--thumb); margin-top: calc(2px - var(--thumb) / 2); border: 0; border-radius: 50%; background: #dfe8ff; box-shadow: none; appearance: none; }
+input::-moz-range-thumb { width: var(--thumb); height: var(--thumb); border: 0; border-radius: 50%; background: #dfe8ff; box-shadow: none; }
 
 /* The thumb's middle stops half its width from each end. Throws are above it, and calls below. */
 .marks { position: absolute; inset: 0 calc(var(--thumb) / 2); pointer-events: none; }
@@ -17,3 +17,9 @@ input::-moz-range-thumb { width: var(--thumb); height: var(--thumb); border: 0; 
 .throw { top: 0; border: 2px solid var(--water); background: var(--water); }
 .throw.ahead { background: none; }
 .call { bottom: 0; background: var(--lantern); }
+
+/* A phone needs its whole width for the slider. */
+@media (max-width: 36rem) {
+  .winder { flex-wrap: wrap; row-gap: 0.15rem; }
+  #moment { width: 100%; text-align: center; }
+}

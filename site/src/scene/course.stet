@@ -22,8 +22,15 @@ pub view Course(future: Logbook) {
     <path class="course" d="M {places.join(" L ")}"/>
     for number, call in future.calls key number {
       <g class="call" transform="translate({across(call.ferry)} {down(call, start)})">
-        <circle r="12"/>
-        <text y="5.5">"{first_call + number}"</text>
+        // On a small screen it's enlarged from this point, away from the ferry and the picture's
+        // edge.
+        <g
+          class="lantern"
+          style.transform-origin="0 {(24.0 * (down(call, start) - top) / depth - 12.0).round_to(1)}px"
+        >
+          <circle r="12"/>
+          <text y="5.5">"{first_call + number}"</text>
+        </g>
       </g>
     }
   </g>

@@ -28,7 +28,7 @@ text { fill: #e6dccb; font: 600 17px var(--font-heading); text-anchor: middle; }
 /* On a phone, one large word is easier to read than the whole title. */
 .short { display: none; font-size: 30px; text-transform: capitalize; }
 
-@media (max-width: 36rem) {
+@media (max-width: 36rem), (max-height: 32rem) {
   .title { display: none; }
   .short { display: block; }
   .sign { y: 504px; height: 38px; }

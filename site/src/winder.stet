@@ -98,6 +98,7 @@ view StepButton(label: Str, step: Step, children: view()) {
     on.pointerdown={if event.button == 0 { repeat() }}
     on.pointerup={repeat.stop()}
     on.pointerleave={repeat.stop()}
+    on.keydown.enter={if event.repeat { game.wind(step) }}
     // A hold ends with a click too. One that comes from a key has a count of 0.
     on.click={if not @has_repeated or event.click_count == 0 { game.wind(step) }}
   >

@@ -227,9 +227,11 @@ test "the arrow keys wind while the slider has the focus, and winding keeps the 
 
 test "a winding key repeats while it's held" {
   tab = open_crossing()
-  tab.key_down("l")
-  for _ in 0..3 { tab.key_repeat("l") }
-  tab.key_up("l")
+  key = each("l", "enter")
+  tab.focus("Later")
+  tab.key_down(key)
+  for _ in 0..3 { tab.key_repeat(key) }
+  tab.key_up(key)
   expect reading(tab) == "0.40 s of 16.29 s"
 }
 
@@ -400,4 +402,35 @@ test "the keys still work after they've disabled the slider that had the focus" 
   tab.press_in("Time", "z")
   for key in ["left", "space"] { tab.press(key) }
   expect text_of(tab, "#pails") == "2 left"
+}
+
+type Use = mouse | finger | canceled_finger | tap | key
+
+test "the thumb goes on following time after the slider has been used" {
+  set_time_limit(120s)
+  tab = open_crossing()
+  for way in Use.all {
+    is_touch = way != :mouse
+    if way == :key {
+      tab.press_in("Time", "home")
+    } else {
+      take_hold(tab, is_touch, 0.1)
+      if way != :tap { drag(tab, is_touch, 0.307) }
+      if way == :canceled_finger { tab.cancel_touch() } else { let_go(tab, is_touch) }
+    }
+
+    left_at = reading(tab)
+    expect left_at.starts_with(match way {
+      :tap => "1.60"
+      :key => "0.00"
+      else => "5.00"
+    })
+
+    for key in ["l", "p"] {
+      tab.press(key)
+      wait(500ms)
+      expect reading(tab) != left_at
+      expect reading(tab) == "{(tab.value("Time").to_float() else -1.0).to_fixed(2)} s of 16.29 s"
+    }
+  }
 }

@@ -151,3 +151,11 @@ test "each key that throws does so whether or not Shift is held for the aim" {
   tab.press("{held}{key}")
   expect text_of(tab, "#pails") == "2 left"
 }
+
+test "the help explains winding, and lists its keys" {
+  tab = open_game()
+  tab.click("How to play")
+  for words in ["Time slider", "made again", "A tenth of a second earlier", "1/120 s later"] {
+    expect tab.has_text(css("dialog"), words)
+  }
+}

@@ -163,8 +163,10 @@ pub fn wind(step: Step) {
 
 pub fn wind_to(target: Int) {
   // Winding makes no sound, and doesn't throw, take back or start again.
-  claim sound.play never called
-  claim Play.throw never called and Play.take_back never called and Play.new never called
+  claim never uses sound.play
+  claim never uses Play.throw
+  claim never uses Play.take_back
+  claim never uses start
 
   if not @can_wind { return }
 

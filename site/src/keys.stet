@@ -35,8 +35,11 @@ const nudges: List<Command<Order>> = [
 
 var listener = Listener()
 
+// This is apart from `press`, which can lead to a result, so that proof needn't look into the keys.
+fn order_for(event: KeyEvent) -> Order? { @listener.press(event, commands + nudges) }
+
 pub fn press(event: KeyEvent) {
-  order = @listener.press(event, commands + nudges) else return
+  order = order_for(event) else return
 
   // Only aiming and winding keep going while a key is held.
   if event.repeat and order is not :nudge(_, _) | :wind(_) { return }

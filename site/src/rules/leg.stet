@@ -1,6 +1,6 @@
 // One throw, and all that comes of it if nothing more is thrown. It's sailed ahead of time, so any
 // moment of it can be had at once.
-import ./logbook { Logbook }
+import ./logbook { Logbook, waiting_throws_nothing }
 import ./pail { Aim }
 
 // A moment is found by sailing on from the still before it, which takes fewer ticks than this.
@@ -15,14 +15,33 @@ pub type Leg {
   pub readonly end: Logbook,
   stills: List<Logbook>,
 }
+  claim @before.voyage.can_throw() and not @stills.is_empty()
+  claim every number, still in @stills {
+    @before.thrown(@aim)?.after(number * ticks_between_stills) == still
+  }
+  claim @end.comes_of(@before.thrown(@aim)) and @end.voyage.has_ended()
+  claim goes_on_for(@before.thrown(@aim), @end.voyage.tick - @before.voyage.tick)
+
+// Whether the voyage doesn't end any sooner than this.
+spec fn goes_on_for(start: Logbook?, ticks: Int) -> Bool {
+  every sooner in 0..ticks {
+    start?.after(sooner) is some(log) and not log.voyage.has_ended()
+  }
+}
 
 pub fn Leg.new(take before: Logbook, aim: Aim) -> Leg {
   require before.voyage.can_throw()
+  claim result.before == before and result.aim == aim
 
   var log = copy before
   log.throw(aim)
   var stills: List<Logbook> = [log]
+  spec start = before.thrown(aim)
   while not log.voyage.has_ended() {
+    invariant log.comes_of(start) and goes_on_for(start, log.voyage.tick - before.voyage.tick)
+    invariant not stills.is_empty()
+    invariant every number, still in stills { start?.after(number * ticks_between_stills) == still }
+
     log.advance()
     if log.voyage.tick - before.voyage.tick == stills.size * ticks_between_stills {
       stills.push(log)
@@ -35,11 +54,40 @@ pub fn Leg.new(take before: Logbook, aim: Aim) -> Leg {
 // When the pail is thrown.
 pub fn Leg.tick(self) -> Int { @before.voyage.tick }
 
+// Whether the logbook comes of making this throw and then just waiting.
+pub spec fn Leg.leads_to(self, log: Logbook) -> Bool { log.comes_of(@before.thrown(@aim)) }
+
+pub proof fn has_one_more_throw(leg: Leg, log: Logbook) {
+  require leg.leads_to(log)
+  claim log.throws.size == leg.before.throws.size + 1 and log.throws.last()?.aim == leg.aim
+  claim log.voyage.pails_left == leg.before.voyage.pails_left - 1 and log.voyage.tick >= leg.tick()
+  claim log.voyage.route == leg.before.voyage.route and log.voyage.leak == leg.before.voyage.leak
+  claim log.voyage.calls - log.calls.size == leg.before.voyage.calls - leg.before.calls.size
+
+  if leg.before.thrown(leg.aim) is some(start) {
+    waiting_throws_nothing(start, log.voyage.tick - start.voyage.tick)
+  }
+}
+
 // The logbook at this tick, with the pail thrown.
 pub fn Leg.at(self, tick: Int) -> Logbook {
   require tick >= @tick()
+  claim result.voyage.tick == tick and @leads_to(result)
 
-  var log = copy @stills[min((tick - @tick()) / ticks_between_stills, @stills.size - 1)]
-  while log.voyage.tick < tick { log.advance() }
+  number = min((tick - @tick()) / ticks_between_stills, @stills.size - 1)
+  var log = copy @stills[number]
+  prove @before.thrown(@aim) is not none
+      and log.voyage.tick == @tick() + number * ticks_between_stills by {
+    if @before.thrown(@aim) is some(start) {
+      waiting_throws_nothing(start, number * ticks_between_stills)
+    }
+  }
+
+  while log.voyage.tick < tick {
+    invariant log.voyage.tick <= tick and @leads_to(log)
+
+    log.advance()
+  }
+
   log
 }

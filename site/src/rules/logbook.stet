@@ -142,6 +142,42 @@ fn Logbook.has_been_beside(self, landing: Landing) -> Bool {
   @track.any(fix => fix.tick >= since and landing.is_beside(fix.ferry))
 }
 
+// These three are for claims, as the voyage's own are.
+pub fn Logbook.thrown(self, aim: Aim) -> Logbook? {
+  var log = copy self
+  log.throw(aim)
+  log
+}
+
+pub fn Logbook.advanced(self) -> Logbook? {
+  var log = copy self
+  log.advance()
+  log
+}
+
+pub spec fn Logbook.after(self, ticks: Int) -> Logbook? {
+  if ticks <= 0 { self } else { (try @after(ticks - 1)).advanced() }
+}
+
+pub proof fn waiting_throws_nothing(log: Logbook, ticks: Int) {
+  claim if log.after(ticks) is some(later) {
+    later.voyage.tick == log.voyage.tick + max(ticks, 0)
+      and later.voyage.route == log.voyage.route
+      and later.voyage.leak == log.voyage.leak
+      and later.voyage.pails_left == log.voyage.pails_left
+      and later.voyage.calls - later.calls.size == log.voyage.calls - log.calls.size
+      and later.throws == log.throws
+  }
+
+  if ticks > 0 { waiting_throws_nothing(log, ticks - 1) }
+}
+
+// Whether this logbook comes of the earlier one by just waiting.
+pub spec fn Logbook.comes_of(self, earlier: Logbook?) -> Bool {
+  from = earlier else return false
+  @voyage.tick >= from.voyage.tick and from.after(@voyage.tick - from.voyage.tick) == self
+}
+
 // Whether each place and each call on record is one that comes of sailing on from the start.
 spec fn Logbook.is_true_to(self, start: Voyage) -> Bool {
   @calls.size == @voyage.calls - start.calls

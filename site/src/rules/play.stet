@@ -1,7 +1,7 @@
 // A route that's being sailed, by the player or by the miller, and the way to each of its moments.
-import ./leg { Leg }
+import ./leg { Leg, has_one_more_throw }
 import ./levels { Level, Toss, levels }
-import ./logbook { Fix, Logbook }
+import ./logbook { Logbook }
 import ./pail { Aim }
 import ./voyage { Voyage }
 
@@ -21,9 +21,14 @@ pub type Play {
   claim 0 <= @level_number < levels.size and is_whole_log(@log, levels[@level_number])
   // A voyage never has more than three throws, counting those ahead.
   claim @log.throws.size <= @legs.size <= 3
-  claim every thrown, leg in @legs {
-    is_whole_log(leg.before, levels[@level_number]) and leg.before.throws.size == thrown
+  // Each moment comes of the throw before it, and no throw is ever passed over.
+  claim are_in_turn(@legs, levels[@level_number])
+  claim follows(@log, levels[@level_number], @legs, @log.throws.size)
+  claim if @legs.get(@log.throws.size) is some(next) {
+    @log.voyage.tick < next.tick() or (@is_watching and @log.voyage.tick == next.tick())
   }
+  // The miller's throws are always the route's own.
+  claim if @is_watching { are_legs_of(@legs, levels[@level_number].tosses) }
   // The miller's voyage never becomes the player's, and a voyage never moves to another route.
   claim every method {
     @is_watching == old @is_watching and @level_number == old @level_number
@@ -37,23 +42,52 @@ spec fn is_whole_log(log: Logbook, level: Level) -> Bool {
     and log.throws.size == 3 - log.voyage.pails_left
 }
 
+// Whether the logbook comes of waiting after this many of the throws.
+spec fn follows(log: Logbook, level: Level, legs: [Leg], thrown: Int) -> Bool {
+  if thrown == 0 { return log.comes_of(Logbook(level.voyage())) }
+  legs.get(thrown - 1) is some(leg) and leg.leads_to(log)
+}
+
+spec fn are_legs_of(legs: [Leg], tosses: [Toss]) -> Bool {
+  legs.size == tosses.size and every number, leg in legs {
+    leg.tick() == tosses[number].tick and leg.aim == tosses[number].aim
+  }
+}
+
 pub fn Play.new(level_number: Int, is_watching: Bool = false) -> Play {
   require 0 <= level_number < levels.size
   claim result.level_number == level_number and result.is_watching == is_watching
   claim result.log.throws.is_empty() and result.log.voyage.tick == 0
-  claim result.tosses() == if is_watching { levels[level_number].tosses } else { [] }
+  claim is_watching or result.legs.is_empty()
 
   log = Logbook(levels[level_number].voyage())
-  legs = if is_watching { legs_of(log, levels[level_number].tosses) } else { [] }
+  legs = if is_watching { millers_legs(levels[level_number]) } else { [] }
   Play { level_number, is_watching, log, legs }
 }
 
-// The first toss has to be made at the start.
-fn legs_of(start: Logbook, tosses: [Toss]) -> List<Leg> {
+spec fn are_in_turn(legs: [Leg], level: Level) -> Bool {
+  every thrown, leg in legs {
+    is_whole_log(leg.before, level)
+      and leg.before.throws.size == thrown
+      and follows(leg.before, level, legs, thrown)
+  }
+}
+
+fn millers_legs(level: Level) -> List<Leg> {
+  claim are_in_turn(result, level) and are_legs_of(result, level.tosses)
+
   var legs = List<Leg>()
-  for toss in tosses {
-    before = if legs.last() is some(latest) { latest.at(toss.tick) } else { start }
-    if before.voyage.tick != toss.tick { panic("the first toss is late") }
+  for done, toss in level.tosses {
+    invariant are_in_turn(legs, level) and are_legs_of(legs, level.tosses[..done])
+
+    before = if legs.last() is some(latest) {
+      latest.at(toss.tick)
+    } else {
+      Logbook(level.voyage())
+    }
+
+    proof if legs.last() is some(latest) { has_one_more_throw(latest, before) }
+    if before.voyage.tick != toss.tick { panic("the miller's first toss isn't at the start") }
     legs.push(Leg(before, toss.aim))
   }
 
@@ -65,7 +99,11 @@ pub fn Play.can_throw(self) -> Bool { @log.voyage.can_throw() and not @is_watchi
 pub fn Play.can_take_back(self) -> Bool { @log.voyage.pails_thrown() > 0 and not @is_watching }
 
 // Every throw, whether it's been made or is still ahead.
-pub fn Play.tosses(self) -> List<Toss> { @legs.map(leg => Toss { tick: leg.tick(), aim: leg.aim }) }
+pub fn Play.tosses(self) -> List<Toss> {
+  claim are_legs_of(@legs, result)
+
+  @legs.map(leg => Toss { tick: leg.tick(), aim: leg.aim })
+}
 
 // The logbook as it will be at the voyage's end.
 pub fn Play.end(self) -> read Logbook {
@@ -76,14 +114,14 @@ pub fn Play.end(self) -> read Logbook {
 pub fn Play.moment(self) -> Int { min(@log.voyage.tick, @end().voyage.tick) }
 
 // Where the next throw ahead is aimed, if time has got to it.
-fn Play.due_aim(self) -> Aim? {
-  next = try @legs.get(@log.throws.size)
-  if next.tick() <= @log.voyage.tick { next.aim } else { none }
+fn due_aim(legs: [Leg], log: Logbook) -> Aim? {
+  next = try legs.get(log.throws.size)
+  if next.tick() <= log.voyage.tick { next.aim } else { none }
 }
 
 // Where the miller is about to throw, if it's time to.
 pub fn Play.millers_aim(self) -> Aim? {
-  if @is_watching { @due_aim() } else { none }
+  if @is_watching { due_aim(@legs, @log) } else { none }
 }
 
 // Whether this is the earlier play with one more pail thrown, and its moment kept.
@@ -97,6 +135,9 @@ pub spec fn Play.has_thrown(self, was: Play, aim: Aim) -> Bool {
 pub fn Play.throw(edit self, aim: Aim) -> Bool {
   claim result == (old @log.voyage.can_throw() and not @is_watching)
   claim if result { @has_thrown(old self, aim) } else { identical(self, old self) }
+  claim if result {
+    @legs.size == @log.throws.size and @legs[..@legs.size - 1] == old @legs[..@log.throws.size]
+  }
 
   if not @can_throw() { return false }
   @legs.truncate(@log.throws.size)
@@ -108,6 +149,7 @@ pub fn Play.throw(edit self, aim: Aim) -> Bool {
 // Throws the miller's pail. Returns false if none is due.
 pub fn Play.throw_for_miller(edit self) -> Bool {
   claim result == (old @millers_aim() is not none and old @log.voyage.can_throw())
+  claim @legs == old @legs
   claim if result {
     @is_watching and @has_thrown(old self, @level().tosses[old @log.throws.size].aim)
   } else {
@@ -122,18 +164,41 @@ pub fn Play.throw_for_miller(edit self) -> Bool {
 // for `throw_for_miller`.
 pub fn Play.advance(edit self) {
   require @millers_aim() is none
+  claim @legs == old @legs and @log.voyage.tick == old @log.voyage.tick + 1
+  claim if @log.throws.size == old @log.throws.size { (old @log.voyage).advanced() == @log.voyage }
 
   @log.advance()
   if @is_watching { return }
-  while @due_aim() is some(aim) { @log.throw(aim) }
+  while due_aim(@legs, @log) is some(aim) {
+    invariant is_whole_log(@log, levels[@level_number])
+      and @log.voyage.tick == old @log.voyage.tick + 1
+    invariant old @log.throws.size <= @log.throws.size <= @legs.size
+    invariant follows(@log, levels[@level_number], @legs, @log.throws.size)
+    invariant if @legs.get(@log.throws.size) is some(next) { @log.voyage.tick <= next.tick() }
+    invariant if @log.throws.size == old @log.throws.size {
+      (old @log.voyage).advanced() == @log.voyage
+    }
+
+    prove @log == @legs[@log.throws.size].before
+    @log.throw(aim)
+  }
 }
 
 // Goes to this tick, or to the nearer end of the voyage, with each throw up to then made.
 pub fn Play.wind_to(edit self, tick: Int) {
+  claim @legs == old @legs
+  claim if @legs.first() is some(first) {
+    @log.voyage.tick == max(first.tick(), min(tick, @end().voyage.tick))
+      and due_aim(@legs, @log) is none
+  } else {
+    identical(self, old self)
+  }
+
   first = @legs.first() else return
   moment = tick.clamp(first.tick(), @end().voyage.tick)
   latest = @legs.last_where(leg => leg.tick() <= moment) else first
   @log = latest.at(moment)
+  proof has_one_more_throw(latest, @log)
 }
 
 // Whether this is the earlier play, back at the moment of its latest throw, without that throw or
@@ -153,8 +218,72 @@ pub fn Play.take_back(edit self) -> Aim? {
 
   if not @can_take_back() { return none }
   latest = @log.throws.size - 1
+  proof has_one_more_throw(@legs[latest], @log)
   aim = @legs[latest].aim
   @log = @legs[latest].before
   @legs.truncate(latest)
   aim
+}
+
+// The logbook of someone who makes these throws, each at its moment, and just waits for this tick.
+spec fn by_waiting(level: Level, tosses: [Toss], tick: Int) -> Logbook? {
+  last = tosses.last() else return Logbook(level.voyage()).after(tick)
+  before = try by_waiting(level, tosses[..tosses.size - 1], last.tick)
+  (try before.thrown(last.aim)).after(tick - last.tick)
+}
+
+// However a moment was reached, it's the one that waiting brings. So is the slider's end.
+pub proof fn is_as_if_by_waiting(play: Play, tosses: [Toss]) {
+  require are_legs_of(play.legs, tosses)
+
+  spec (level, made, now) = (levels[play.level_number], play.log.throws.size, play.log.voyage.tick)
+  claim by_waiting(level, tosses[..made], now) == play.log
+  claim if play.legs.last() is some(last) {
+    by_waiting(level, tosses, last.end.voyage.tick) == last.end
+  }
+
+  // The throws that are made are just those up to this moment, but for one that the miller is
+  // aiming.
+  claim every toss in tosses[..made] { toss.tick <= now }
+  claim every toss in tosses[made..] { toss.tick > now or (play.is_watching and toss.tick == now) }
+
+  follows_by_waiting(play.log, level, play.legs, tosses, made)
+  if play.legs.last() is some(last) {
+    follows_by_waiting(last.end, level, play.legs, tosses, tosses.size)
+  }
+
+  prove every number in 0..tosses.size {
+    if number < made {
+      tosses[number].tick <= now
+    } else {
+      tosses[number].tick >= tosses[made].tick
+    }
+  } by {
+    if number < made {
+      are_in_order(play.legs, level, number, made - 1)
+      has_one_more_throw(play.legs[made - 1], play.log)
+    } else {
+      are_in_order(play.legs, level, made, number)
+    }
+  }
+}
+
+proof fn follows_by_waiting(log: Logbook, level: Level, legs: [Leg], tosses: [Toss], thrown: Int) {
+  require are_in_turn(legs, level) and are_legs_of(legs, tosses)
+  require 0 <= thrown <= legs.size and follows(log, level, legs, thrown)
+  claim by_waiting(level, tosses[..thrown], log.voyage.tick) == log
+
+  if thrown > 0 {
+    follows_by_waiting(legs[thrown - 1].before, level, legs, tosses, thrown - 1)
+  }
+}
+
+proof fn are_in_order(legs: [Leg], level: Level, earlier: Int, later: Int) {
+  require are_in_turn(legs, level) and 0 <= earlier <= later < legs.size
+  claim legs[earlier].tick() <= legs[later].tick()
+
+  if earlier < later {
+    are_in_order(legs, level, earlier, later - 1)
+    has_one_more_throw(legs[later - 1], legs[later].before)
+  }
 }

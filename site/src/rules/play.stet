@@ -247,6 +247,7 @@ pub proof fn is_as_if_by_waiting(play: Play, tosses: [Toss]) {
   claim every toss in tosses[..made] { toss.tick <= now }
   claim every toss in tosses[made..] { toss.tick > now or (play.is_watching and toss.tick == now) }
 
+  // Each leg begins at a moment of the one before, so this goes back through them to the start.
   follows_by_waiting(play.log, level, play.legs, tosses, made)
   if play.legs.last() is some(last) {
     follows_by_waiting(last.end, level, play.legs, tosses, tosses.size)
@@ -259,12 +260,7 @@ pub proof fn is_as_if_by_waiting(play: Play, tosses: [Toss]) {
       tosses[number].tick >= tosses[made].tick
     }
   } by {
-    if number < made {
-      are_in_order(play.legs, level, number, made - 1)
-      has_one_more_throw(play.legs[made - 1], play.log)
-    } else {
-      are_in_order(play.legs, level, made, number)
-    }
+    if number < made { are_in_order(play.legs, level, number, made - 1) }
   }
 }
 
@@ -282,8 +278,5 @@ proof fn are_in_order(legs: [Leg], level: Level, earlier: Int, later: Int) {
   require are_in_turn(legs, level) and 0 <= earlier <= later < legs.size
   claim legs[earlier].tick() <= legs[later].tick()
 
-  if earlier < later {
-    are_in_order(legs, level, earlier, later - 1)
-    has_one_more_throw(legs[later - 1], legs[later].before)
-  }
+  if earlier < later { are_in_order(legs, level, earlier, later - 1) }
 }

@@ -107,6 +107,8 @@ pub fn Play.tosses(self) -> List<Toss> {
 
 // The logbook as it will be at the voyage's end.
 pub fn Play.end(self) -> read Logbook {
+  claim if @legs.is_empty() { result == @log } else { result == @legs[@legs.size - 1].end }
+
   if @legs.last() is some(last) { last.end } else { @log }
 }
 

@@ -3,10 +3,11 @@ import ./ferry { Landing }
 import ./flow { Sweep }
 import ./pail { Aim, pailful }
 import ./space { Point, meter, ticks_a_second }
-import ./water { Leak, Water }
+import ./water { Leak, Water, drop_count }
 import ./wheel { Wheel, pull_of }
 
-pub const pail_count = 3
+pub const usual_pails = 3
+pub const practice_pails = 6
 
 // A voyage is stranded once the pails are gone and nothing will ever move again.
 pub type Stage = waiting | under_way | finished | stranded
@@ -16,7 +17,8 @@ pub type Voyage {
   pub readonly leak: Leak,
   pub readonly wheel: Wheel,
   pub readonly water: Water,
-  pub readonly pails_left: Int = pail_count,
+  pub readonly pail_count: Int,
+  pub readonly pails_left: Int,
   pub readonly calls: Int = 0,
   pub readonly tick: Int = 0,
 
@@ -24,11 +26,11 @@ pub type Voyage {
   mouths: List<Point>,
 }
   claim @mouths == @wheel.mouths()
-  claim 0 <= @calls <= @route.size and 0 <= @pails_left <= pail_count
-  // There's always enough in the pond to fill the pails that are left.
-  claim @water.pond >= @pails_left * pailful
+  claim 0 <= @calls <= @route.size and 0 <= @pails_left <= @pail_count
+  // No more is out of the pond than has been thrown, so it can always fill the first five pails.
+  claim @water.pond >= drop_count - @pails_thrown() * pailful
   // Nothing happens until a pail is thrown.
-  claim if @pails_left == pail_count { @is_still() and @wheel.turning == 0 and @calls == 0 }
+  claim if @pails_left == @pail_count { @is_still() and @wheel.turning == 0 and @calls == 0 }
   // A ferry that's at rest is owed no call, unless its route names one landing twice in a row.
   claim if @wheel.speed == 0 and @next_landing() is some(next) and next.is_beside(@ferry()) {
     @calls > 0 and @route[@calls - 1] == next
@@ -37,24 +39,44 @@ pub type Voyage {
   claim every method {
     @route == old @route
       and @leak == old @leak
+      and @pail_count == old @pail_count
       and @pails_left <= old @pails_left
       and (@calls == old @calls or (@calls == old @calls + 1 and is_call(old self, self)))
   }
 
-pub fn Voyage.new(take route: List<Landing>, leak: Leak) -> Voyage {
-  claim result.calls == 0 and result.pails_left == 3 and result.ferry() == 0
+pub fn Voyage.new(take route: List<Landing>, leak: Leak, pail_count: Int = usual_pails) -> Voyage {
+  require pail_count >= 0
+  claim result.pail_count == pail_count and result.pails_left == pail_count
+  claim result.calls == 0 and result.ferry() == 0
   claim result.route == route and result.leak == leak and result.tick == 0
 
-  Voyage { route, leak, wheel: Wheel(), water: Water(), mouths: Wheel().mouths() }
+  Voyage {
+    route,
+    leak,
+    wheel: Wheel(),
+    water: Water(),
+    pail_count,
+    pails_left: pail_count,
+    mouths: Wheel().mouths(),
+  }
 }
 
 pub fn Voyage.ferry(self) -> Int { ferry.position(@wheel) }
 pub fn Voyage.next_landing(self) -> Landing? { @route.get(@calls) }
-pub fn Voyage.pails_thrown(self) -> Int { pail_count - @pails_left }
+pub fn Voyage.pails_thrown(self) -> Int { @pail_count - @pails_left }
 pub fn Voyage.is_finished(self) -> Bool { @calls == @route.size }
 pub fn Voyage.is_still(self) -> Bool { @wheel.speed == 0 and @water.is_settled() }
 pub fn Voyage.has_ended(self) -> Bool { @is_finished() or @is_still() }
-pub fn Voyage.can_throw(self) -> Bool { @pails_left > 0 and not @is_finished() }
+
+// Six pails hold more water than there is, so the sixth may have to wait for some to fall back.
+pub fn Voyage.can_throw(self) -> Bool {
+  // No earlier pail ever waits, and nor does one at a wheel that's at rest.
+  claim if @pails_thrown() < 5 or @is_still() {
+    result == (@pails_left > 0 and @calls < @route.size)
+  }
+
+  @pails_left > 0 and not @is_finished() and @water.can_fill_pail()
+}
 
 pub fn Voyage.stage(self) -> Stage {
   claim (result == :finished) == (@calls == @route.size)
@@ -72,9 +94,9 @@ pub fn Voyage.stage(self) -> Stage {
   if @pails_left > 0 { :waiting } else { :stranded }
 }
 
-// Returns false if there's no pail to throw, or no need for one.
+// Returns false if there's no pail to throw, no need for one, or too little water to fill it.
 pub fn Voyage.throw(edit self, aim: Aim) -> Bool {
-  claim result == (old @pails_left > 0 and old @calls < @route.size)
+  claim result == (old @pails_left > 0 and old @calls < @route.size and old @water.pond >= 60)
   claim if result { @pails_left == old @pails_left - 1 } else { identical(self, old self) }
 
   // A throw moves nothing but water.

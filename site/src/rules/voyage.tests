@@ -1,5 +1,3 @@
-import ./water { drop_count }
-
 // This throw swings the ferry out past the Orchard to the Chapel Stairs, and back to the Orchard.
 const east = Aim { x: 700, y: 150 }
 const miss = Aim { x: 300, y: 480 }
@@ -50,14 +48,38 @@ test "the last pail isn't the end while its water is in the air" {
   expect voyage.stage() == :under_way
 }
 
+test "with six pails, the ferry is stranded only after the sixth" {
+  var voyage = Voyage([:chapel], :slow, pail_count: 6)
+  for _ in 0..6 {
+    expect voyage.stage() == :waiting and voyage.throw(miss)
+    run_until_still(edit voyage)
+  }
+
+  expect voyage.stage() == :stranded and not voyage.throw(east)
+}
+
+test "five pails at once empty the pond, and the sixth waits until it has a pailful again" {
+  var voyage = Voyage([:heron], :slow, pail_count: 6)
+  for _ in 0..5 { expect voyage.throw(east) }
+  expect voyage.water.pond == 0
+  while voyage.water.pond < 60 {
+    expect not voyage.throw(east) and voyage.pails_left == 1 and voyage.stage() == :under_way
+    voyage.advance()
+  }
+
+  flying = voyage.water.flight.size
+  expect voyage.throw(east) and voyage.water.flight.size == flying + 60
+}
+
 test "whatever is thrown, the water all comes back to the pond and the wheel stops" (
   leak: Leak,
-  aims: [Aim; 3],
-  waits: [u8; 3],
+  aims: [Aim; 6],
+  waits: [u8; 6],
 ) {
   set_time_limit(120s)
-  var voyage = Voyage([:inn, :heron, :inn, :heron], leak)
-  for number, aim in aims {
+  pail_count = each(3, 6)
+  var voyage = Voyage([:inn, :heron, :inn, :heron], leak, pail_count: pail_count)
+  for number, aim in aims[..pail_count] {
     _ = voyage.throw(aim)
     for _ in 0..Int(waits[number]) * 3 { voyage.advance() }
   }

@@ -52,6 +52,8 @@ pub fn Water.is_settled(self) -> Bool {
   @pond == drop_count
 }
 
+pub fn Water.can_fill_pail(self) -> Bool { @pond >= pailful }
+
 // Dips a pailful out of the pond, and throws it.
 pub fn Water.throw(edit self, aim: Aim) {
   require @pond >= pailful

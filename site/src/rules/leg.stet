@@ -62,6 +62,7 @@ pub proof fn has_one_more_throw(leg: Leg, log: Logbook) {
   claim log.throws.size == leg.before.throws.size + 1 and log.throws.last()?.aim == leg.aim
   claim log.voyage.pails_left == leg.before.voyage.pails_left - 1 and log.voyage.tick >= leg.tick()
   claim log.voyage.route == leg.before.voyage.route and log.voyage.leak == leg.before.voyage.leak
+  claim log.voyage.pail_count == leg.before.voyage.pail_count
   claim log.voyage.calls - log.calls.size == leg.before.voyage.calls - leg.before.calls.size
 
   if leg.before.thrown(leg.aim) is some(start) {

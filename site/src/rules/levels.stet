@@ -1,14 +1,16 @@
 // The routes to play, each with the miller's own way of sailing it.
 import ./ferry { Landing }
 import ./pail { Aim }
-import ./voyage { Voyage }
+import ./voyage { Voyage, practice_pails, usual_pails }
 import ./water { Leak }
 
 pub data Toss { tick: Int, aim: Aim }
 
 pub data Level { title: Text, story: Text, leak: Leak, route: List<Landing>, tosses: List<Toss> }
 
-pub fn Level.voyage(self) -> Voyage { Voyage(@route, @leak) }
+pub fn Level.voyage(self, is_practice: Bool = false) -> Voyage {
+  Voyage(@route, @leak, pail_count: if is_practice { practice_pails } else { usual_pails })
+}
 
 // How many pails the miller needs.
 pub fn Level.par(self) -> Int { @tosses.size }

@@ -164,6 +164,7 @@ pub proof fn waiting_throws_nothing(log: Logbook, ticks: Int) {
     later.voyage.tick == log.voyage.tick + max(ticks, 0)
       and later.voyage.route == log.voyage.route
       and later.voyage.leak == log.voyage.leak
+      and later.voyage.pail_count == log.voyage.pail_count
       and later.voyage.pails_left == log.voyage.pails_left
       and later.voyage.calls - later.calls.size == log.voyage.calls - log.calls.size
       and later.throws == log.throws

@@ -12,39 +12,52 @@ pub type Play {
   // recorded.
   pub readonly is_watching: Bool,
 
+  // Whether the player is practicing, with six pails. Nothing is recorded then either.
+  pub readonly is_practice: Bool,
+
   // The logbook at the moment that's shown.
   pub readonly log: Logbook,
 
   // There's one for each throw, in order. Those that the logbook hasn't got to are still ahead.
   pub readonly legs: List<Leg>,
 }
-  claim 0 <= @level_number < levels.size and is_whole_log(@log, levels[@level_number])
-  // A voyage never has more than three throws, counting those ahead.
-  claim @log.throws.size <= @legs.size <= 3
+  claim 0 <= @level_number < levels.size and is_whole_log(@log, @outset())
+  // A voyage has three pails, or six in practice, and no more throws, counting those ahead.
+  claim @log.voyage.pail_count == (if @is_practice { 6 } else { 3 })
+  claim @log.throws.size <= @legs.size <= (if @is_practice { 6 } else { 3 })
   // Each moment comes of the throw before it, and no throw is ever passed over.
-  claim are_in_turn(@legs, levels[@level_number])
-  claim follows(@log, levels[@level_number], @legs, @log.throws.size)
+  claim are_in_turn(@legs, @outset())
+  claim follows(@log, @outset(), @legs, @log.throws.size)
   claim if @legs.get(@log.throws.size) is some(next) {
     @log.voyage.tick < next.tick() or (@is_watching and @log.voyage.tick == next.tick())
   }
-  // The miller's throws are always the route's own.
-  claim if @is_watching { are_legs_of(@legs, levels[@level_number].tosses) }
-  // The miller's voyage never becomes the player's, and a voyage never moves to another route.
+  // The miller's throws are always the route's own, and the miller never practices.
+  claim if @is_watching {
+    not @is_practice and are_legs_of(@legs, levels[@level_number].tosses)
+  }
+  // The miller's voyage never becomes the player's, practice never becomes a voyage that counts,
+  // and a voyage never moves to another route.
   claim every method {
-    @is_watching == old @is_watching and @level_number == old @level_number
+    @is_watching == old @is_watching
+      and @is_practice == old @is_practice
+      and @level_number == old @level_number
   }
 
-// Whether it's a voyage on this level, with every one of its throws and calls written down.
-spec fn is_whole_log(log: Logbook, level: Level) -> Bool {
-  log.voyage.route == level.route
-    and log.voyage.leak == level.leak
+// The voyage before anything is thrown.
+spec fn Play.outset(self) -> Voyage { levels[@level_number].voyage(is_practice: @is_practice) }
+
+// Whether it's a voyage with this outset, with every one of its throws and calls written down.
+spec fn is_whole_log(log: Logbook, outset: Voyage) -> Bool {
+  log.voyage.route == outset.route
+    and log.voyage.leak == outset.leak
+    and log.voyage.pail_count == outset.pail_count
     and log.calls.size == log.voyage.calls
-    and log.throws.size == 3 - log.voyage.pails_left
+    and log.throws.size == outset.pail_count - log.voyage.pails_left
 }
 
 // Whether the logbook comes of waiting after this many of the throws.
-spec fn follows(log: Logbook, level: Level, legs: [Leg], thrown: Int) -> Bool {
-  if thrown == 0 { return log.comes_of(Logbook(level.voyage())) }
+spec fn follows(log: Logbook, outset: Voyage, legs: [Leg], thrown: Int) -> Bool {
+  if thrown == 0 { return log.comes_of(Logbook(outset)) }
   legs.get(thrown - 1) is some(leg) and leg.leads_to(log)
 }
 
@@ -54,31 +67,32 @@ spec fn are_legs_of(legs: [Leg], tosses: [Toss]) -> Bool {
   }
 }
 
-pub fn Play.new(level_number: Int, is_watching: Bool = false) -> Play {
-  require 0 <= level_number < levels.size
+pub fn Play.new(level_number: Int, is_watching: Bool = false, is_practice: Bool = false) -> Play {
+  require 0 <= level_number < levels.size and not (is_watching and is_practice)
   claim result.level_number == level_number and result.is_watching == is_watching
+  claim result.is_practice == is_practice
   claim result.log.throws.is_empty() and result.log.voyage.tick == 0
   claim is_watching or result.legs.is_empty()
 
-  log = Logbook(levels[level_number].voyage())
+  log = Logbook(levels[level_number].voyage(is_practice: is_practice))
   legs = if is_watching { millers_legs(levels[level_number]) } else { [] }
-  Play { level_number, is_watching, log, legs }
+  Play { level_number, is_watching, is_practice, log, legs }
 }
 
-spec fn are_in_turn(legs: [Leg], level: Level) -> Bool {
+spec fn are_in_turn(legs: [Leg], outset: Voyage) -> Bool {
   every thrown, leg in legs {
-    is_whole_log(leg.before, level)
+    is_whole_log(leg.before, outset)
       and leg.before.throws.size == thrown
-      and follows(leg.before, level, legs, thrown)
+      and follows(leg.before, outset, legs, thrown)
   }
 }
 
 fn millers_legs(level: Level) -> List<Leg> {
-  claim are_in_turn(result, level) and are_legs_of(result, level.tosses)
+  claim are_in_turn(result, level.voyage()) and are_legs_of(result, level.tosses)
 
   var legs = List<Leg>()
   for done, toss in level.tosses {
-    invariant are_in_turn(legs, level) and are_legs_of(legs, level.tosses[..done])
+    invariant are_in_turn(legs, level.voyage()) and are_legs_of(legs, level.tosses[..done])
 
     before = if legs.last() is some(latest) {
       latest.at(toss.tick)
@@ -97,6 +111,9 @@ fn millers_legs(level: Level) -> List<Leg> {
 pub fn Play.level(self) -> read Level { levels[@level_number] }
 pub fn Play.can_throw(self) -> Bool { @log.voyage.can_throw() and not @is_watching }
 pub fn Play.can_take_back(self) -> Bool { @log.voyage.pails_thrown() > 0 and not @is_watching }
+
+// Whether finishing it earns a result.
+pub fn Play.counts(self) -> Bool { not @is_watching and not @is_practice }
 
 // Every throw, whether it's been made or is still ahead.
 pub fn Play.tosses(self) -> List<Toss> {
@@ -172,10 +189,9 @@ pub fn Play.advance(edit self) {
   @log.advance()
   if @is_watching { return }
   while due_aim(@legs, @log) is some(aim) {
-    invariant is_whole_log(@log, levels[@level_number])
-      and @log.voyage.tick == old @log.voyage.tick + 1
+    invariant is_whole_log(@log, @outset()) and @log.voyage.tick == old @log.voyage.tick + 1
     invariant old @log.throws.size <= @log.throws.size <= @legs.size
-    invariant follows(@log, levels[@level_number], @legs, @log.throws.size)
+    invariant follows(@log, @outset(), @legs, @log.throws.size)
     invariant if @legs.get(@log.throws.size) is some(next) { @log.voyage.tick <= next.tick() }
     invariant if @log.throws.size == old @log.throws.size {
       (old @log.voyage).advanced() == @log.voyage
@@ -212,7 +228,7 @@ pub spec fn Play.has_gone_back(self, was: Play) -> Bool {
 
 // Goes back to the moment of the latest throw that's been made, and returns where that was aimed.
 pub fn Play.take_back(edit self) -> Aim? {
-  claim if not @is_watching and old @log.voyage.pails_left < 3 {
+  claim if not @is_watching and old @log.throws.size > 0 {
     @has_gone_back(old self) and result is not none and result == old @log.throws.last()?.aim
   } else {
     identical(self, old self) and result is none
@@ -228,9 +244,9 @@ pub fn Play.take_back(edit self) -> Aim? {
 }
 
 // The logbook of someone who makes these throws, each at its moment, and just waits for this tick.
-spec fn by_waiting(level: Level, tosses: [Toss], tick: Int) -> Logbook? {
-  last = tosses.last() else return Logbook(level.voyage()).after(tick)
-  before = try by_waiting(level, tosses[..tosses.size - 1], last.tick)
+spec fn by_waiting(outset: Voyage, tosses: [Toss], tick: Int) -> Logbook? {
+  last = tosses.last() else return Logbook(outset).after(tick)
+  before = try by_waiting(outset, tosses[..tosses.size - 1], last.tick)
   (try before.thrown(last.aim)).after(tick - last.tick)
 }
 
@@ -238,10 +254,10 @@ spec fn by_waiting(level: Level, tosses: [Toss], tick: Int) -> Logbook? {
 pub proof fn is_as_if_by_waiting(play: Play, tosses: [Toss]) {
   require are_legs_of(play.legs, tosses)
 
-  spec (level, made, now) = (levels[play.level_number], play.log.throws.size, play.log.voyage.tick)
-  claim by_waiting(level, tosses[..made], now) == play.log
+  spec (outset, made, now) = (play.outset(), play.log.throws.size, play.log.voyage.tick)
+  claim by_waiting(outset, tosses[..made], now) == play.log
   claim if play.legs.last() is some(last) {
-    by_waiting(level, tosses, last.end.voyage.tick) == last.end
+    by_waiting(outset, tosses, last.end.voyage.tick) == last.end
   }
 
   // The throws that are made are just those up to this moment, but for one that the miller is
@@ -250,9 +266,9 @@ pub proof fn is_as_if_by_waiting(play: Play, tosses: [Toss]) {
   claim every toss in tosses[made..] { toss.tick > now or (play.is_watching and toss.tick == now) }
 
   // Each leg begins at a moment of the one before, so this goes back through them to the start.
-  follows_by_waiting(play.log, level, play.legs, tosses, made)
+  follows_by_waiting(play.log, outset, play.legs, tosses, made)
   if play.legs.last() is some(last) {
-    follows_by_waiting(last.end, level, play.legs, tosses, tosses.size)
+    follows_by_waiting(last.end, outset, play.legs, tosses, tosses.size)
   }
 
   prove every number in 0..tosses.size {
@@ -262,23 +278,29 @@ pub proof fn is_as_if_by_waiting(play: Play, tosses: [Toss]) {
       tosses[number].tick >= tosses[made].tick
     }
   } by {
-    if number < made { are_in_order(play.legs, level, number, made - 1) }
+    if number < made { are_in_order(play.legs, outset, number, made - 1) }
   }
 }
 
-proof fn follows_by_waiting(log: Logbook, level: Level, legs: [Leg], tosses: [Toss], thrown: Int) {
-  require are_in_turn(legs, level) and are_legs_of(legs, tosses)
-  require 0 <= thrown <= legs.size and follows(log, level, legs, thrown)
-  claim by_waiting(level, tosses[..thrown], log.voyage.tick) == log
+proof fn follows_by_waiting(
+  log: Logbook,
+  outset: Voyage,
+  legs: [Leg],
+  tosses: [Toss],
+  thrown: Int,
+) {
+  require are_in_turn(legs, outset) and are_legs_of(legs, tosses)
+  require 0 <= thrown <= legs.size and follows(log, outset, legs, thrown)
+  claim by_waiting(outset, tosses[..thrown], log.voyage.tick) == log
 
   if thrown > 0 {
-    follows_by_waiting(legs[thrown - 1].before, level, legs, tosses, thrown - 1)
+    follows_by_waiting(legs[thrown - 1].before, outset, legs, tosses, thrown - 1)
   }
 }
 
-proof fn are_in_order(legs: [Leg], level: Level, earlier: Int, later: Int) {
-  require are_in_turn(legs, level) and 0 <= earlier <= later < legs.size
+proof fn are_in_order(legs: [Leg], outset: Voyage, earlier: Int, later: Int) {
+  require are_in_turn(legs, outset) and 0 <= earlier <= later < legs.size
   claim legs[earlier].tick() <= legs[later].tick()
 
-  if earlier < later { are_in_order(legs, level, earlier, later - 1) }
+  if earlier < later { are_in_order(legs, outset, earlier, later - 1) }
 }

@@ -4,8 +4,8 @@ type Step = throw(Aim) | wait(ticks: u8) | take_back
 type Steps = List<Step> where it.size <= 12
 
 // Sails a bare voyage from the start, with no logbook and no history.
-fn replayed(level: Level, tosses: [Toss], ticks: Int) -> Voyage {
-  var voyage = level.voyage()
+fn replayed(outset: Voyage, tosses: [Toss], ticks: Int) -> Voyage {
+  var voyage = copy outset
   for toss in tosses {
     while voyage.tick < toss.tick { voyage.advance() }
     _ = voyage.throw(toss.aim)
@@ -38,7 +38,7 @@ test "a throw that's taken back leaves no trace" (steps: Steps) {
     }
   }
 
-  expect play.log.voyage == replayed(levels[11], kept, now)
+  expect play.log.voyage == replayed(levels[11].voyage(), kept, now)
   expect play.log.throws.map(throw => Toss { tick: throw.fix.tick, aim: throw.aim }) == kept
 }
 
@@ -62,8 +62,8 @@ test "only the miller throws while the player watches, and only the player other
 }
 
 // The logbook of someone who makes these throws, and just waits for this tick.
-fn waited(level: Level, tosses: [Toss], tick: Int) -> Logbook {
-  var log = Logbook(level.voyage())
+fn waited(outset: Voyage, tosses: [Toss], tick: Int) -> Logbook {
+  var log = Logbook(outset)
   loop {
     for toss in tosses {
       if toss.tick == log.voyage.tick { log.throw(toss.aim) }
@@ -75,8 +75,8 @@ fn waited(level: Level, tosses: [Toss], tick: Int) -> Logbook {
 }
 
 // When the voyage with these throws makes its last call, or else comes to rest after the last one.
-fn end_of(level: Level, tosses: [Toss]) -> Int {
-  var voyage = replayed(level, tosses, 0)
+fn end_of(outset: Voyage, tosses: [Toss]) -> Int {
+  var voyage = replayed(outset, tosses, 0)
   while voyage.stage() == :under_way { voyage.advance() }
   voyage.tick
 }
@@ -86,18 +86,24 @@ test "winding, waiting, throwing and taking back agree with sailing from the sta
   var rng = random.new(seed)
   number = rng.below(levels.size)
   level = levels[number]
-  var play = Play(number), kept = List<Toss>(), now = 0, end = 0
+  (is_practice, pails) = each((false, 3), (true, 6))
+  outset = Voyage(level.route, level.leak, pail_count: pails)
+  var play = Play(number, is_practice: is_practice), kept = List<Toss>(), now = 0, end = 0
   for _ in 0..24 {
-    made = kept.filter(toss => toss.tick <= now)
     match rng.below(8) {
-      0 | 1 => {
+      // In practice these come in pairs, or few voyages would get to the sixth.
+      0 | 1 => for _ in 0..pails / 3 {
+        made = kept.filter(toss => toss.tick <= now)
+
         // The miller's aims are the likeliest to make calls.
         aim = level.tosses[rng.below(level.par())].aim
-        is_allowed = replayed(level, made, now).can_throw()
+        voyage = replayed(outset, made, now)
+        is_allowed = made.size < pails and not voyage.is_finished() and voyage.water.pond >= 60
         expect play.throw(aim) == is_allowed
         if is_allowed { kept = made + [Toss { tick: now, aim }] }
       }
       2 => {
+        made = kept.filter(toss => toss.tick <= now)
         expect play.take_back() == made.last()?.aim
         if made.last() is some(latest) {
           kept = made[..made.size - 1]
@@ -118,9 +124,9 @@ test "winding, waiting, throwing and taking back agree with sailing from the sta
       }
     }
 
-    end = end_of(level, kept)
-    expect play.tosses() == kept and play.log == waited(level, kept, now)
-    expect play.end() == waited(level, kept, end) and play.moment() == min(now, end)
+    end = end_of(outset, kept)
+    expect play.tosses() == kept and play.log == waited(outset, kept, now)
+    expect play.end() == waited(outset, kept, end) and play.moment() == min(now, end)
   }
 }
 
@@ -137,6 +143,19 @@ test "two throws at one moment are both made again, and are taken back one at a 
   expect play.take_back() == Aim { x: 900, y: 80 } and play.tosses().size == 2
 }
 
+test "a sixth throw that the pond can't fill is refused, and the one that's ahead is kept" {
+  var play = Play(3, is_practice: true)
+  aim = Aim { x: 310, y: 450 }
+  for _ in 0..5 { expect play.throw(aim) }
+  while not play.can_throw() { play.advance() }
+  expect play.throw(aim) and not play.throw(aim)
+  thrown = copy play.log
+  play.wind_to(thrown.voyage.tick - 1)
+  expect not play.throw(aim) and play.tosses().size == 6 and play.log.voyage.pails_left == 1
+  play.advance()
+  expect play.log == thrown
+}
+
 test "the miller's whole voyage is there from the outset, and winds like the player's" {
   set_time_limit(120s)
   number = each(0..12)
@@ -144,10 +163,10 @@ test "the miller's whole voyage is there from the outset, and winds like the pla
   var play = Play(number, is_watching: true)
   end = play.end().voyage.tick
   expect play.log.throws.is_empty() and play.end().voyage.is_finished()
-  expect end == end_of(level, level.tosses)
+  expect end == end_of(level.voyage(), level.tosses)
   for tick in [end, 0, end / 2] + level.tosses.map(toss => toss.tick) {
     play.wind_to(tick)
-    expect play.log == waited(level, level.tosses, tick) and play.millers_aim() is none
+    expect play.log == waited(level.voyage(), level.tosses, tick) and play.millers_aim() is none
     expect play.tosses() == level.tosses
   }
 }

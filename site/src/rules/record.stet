@@ -28,10 +28,13 @@ pub fn Record.new() -> Record {
 }
 
 // Whether this is the earlier record with the play's result noted. A play has a result only if the
-// player has made every call of its route.
+// player has made every call of its route, and wasn't practicing.
 pub spec fn Record.has_noted(self, was: Record, play: Play) -> Bool {
   (level, pails) = (levels[play.level_number], play.log.throws.size)
-  if play.is_watching or play.log.calls.size < level.route.size { return identical(self, was) }
+  if play.is_watching or play.is_practice or play.log.calls.size < level.route.size {
+    return identical(self, was)
+  }
+
   @fewest_pails.get(level.title) == min(pails, was.fewest_pails.get(level.title) else pails)
     and every other: Text {
       other == level.title or @fewest_pails.get(other) == was.fewest_pails.get(other)
@@ -42,7 +45,10 @@ pub spec fn Record.has_noted(self, was: Record, play: Play) -> Bool {
 pub fn Record.note_finish(edit self, play: Play) {
   claim @has_noted(old self, play)
 
-  if play.is_watching or not play.log.voyage.is_finished() { return }
+  // Whatever it's called, a voyage that had extra pails never changes a result.
+  claim if play.log.voyage.pail_count > 3 { identical(self, old self) }
+
+  if not play.counts() or not play.log.voyage.is_finished() { return }
   @note(play.level().title, play.log.voyage.pails_thrown())
 }
 

@@ -44,3 +44,13 @@ test "a play is noted only once it's finished, and only if it's the player's" {
   record.note_finish(play)
   expect record.award(evensong) == if is_watching { Award.unfinished } else { Award.starred }
 }
+
+test "practice neither earns a result nor betters one" {
+  var play = Play(0, is_practice: true), record = Record()
+  if each(false, true) { record.note(evensong.title, 3) }
+  before = copy record
+  expect play.throw(evensong.tosses[0].aim)
+  play.wind_to(play.end().voyage.tick)
+  record.note_finish(play)
+  expect play.log.voyage.is_finished() and record == before
+}

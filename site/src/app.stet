@@ -21,9 +21,10 @@ import ./words
 with Speaker = WebSpeaker {}
 
 // These cover every handler and task. Only a route that the player has finished is ever noted, so
-// watching the miller never changes the record, and nothing else is saved but the sound setting.
+// neither watching the miller nor practicing changes the record, and nothing else is saved but the
+// sound setting.
 claim before progress.note_finish(sailed) {
-  not sailed.is_watching and sailed.log.voyage.is_finished()
+  not sailed.is_watching and not sailed.is_practice and sailed.log.voyage.is_finished()
 }
 
 claim never uses Storage.set except [progress.note_finish, sound.toggle]

@@ -1,4 +1,4 @@
-// The buttons under the picture.
+// The buttons and the switch under the picture.
 import icons { Icon }
 import ./game
 
@@ -26,5 +26,9 @@ pub view Controls() {
     >
       <Icon name={icons.eye}/>"Show me"
     </button>
+    <label>
+      <input type="checkbox" role="switch" checked={game.is_practicing} on.change={game.toggle_practice()}/>
+      "Practice"
+    </label>
   </div>
 }

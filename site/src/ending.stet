@@ -16,7 +16,7 @@ pub view Ending() {
 
 view Finished() {
   (pails, par) = (game.voyage.pails_thrown(), game.level.par())
-  is_starred = award_for(game.level, pails) == :starred
+  is_starred = not game.is_practicing and award_for(game.level, pails) == :starred
 
   <section class="ending" aria-label="Result">
     <Icon
@@ -25,7 +25,7 @@ view Finished() {
       name={if is_starred { icons.star } else { icons.check }}
     />
     <h2>"Every call made"</h2>
-    <p>{words.verdict(pails, par)}</p>
+    <p>{if game.is_practicing { words.practice_verdict(pails) } else { words.verdict(pails, par) }}</p>
     if not game.has_next_level { <p>"That was the last route, and the ferry can rest."</p> }
     <div class="buttons">
       if game.has_next_level {

@@ -25,6 +25,10 @@ var play = Play(progress.best.first_unfinished())
 pub var aim = Aim { x: 540, y: 130 }
 pub var is_hurrying = false
 
+// The Practice switch. It stays as it is while the miller sails, who never practices.
+pub var is_practicing = false
+tested claim @play.is_practice == (@is_practicing and not @play.is_watching)
+
 // Either of these makes time stand still, so there's no rush to aim at a moving wheel.
 pub var is_paused = false
 pub var grip: Grip? = none
@@ -69,7 +73,7 @@ pub live outlook = @shown_aim.map(target => look_ahead(@voyage, target))
 live is_running = not @is_holding and not @play.log.voyage.is_still() and @millers_aim is none
 
 pub fn start(number: Int, is_watching: Bool = false) {
-  @play = Play(number, is_watching: is_watching)
+  @play = Play(number, is_watching: is_watching, is_practice: @is_practicing and not is_watching)
   resume()
   @earlier_aim = none
 }
@@ -79,6 +83,11 @@ pub fn start_over() {
   first_aim = if @log.throws.is_empty() { @earlier_aim } else { @log.throws[0].aim }
   start(@level_number)
   @earlier_aim = first_aim
+}
+
+pub fn toggle_practice() {
+  @is_practicing = not @is_practicing
+  start_over()
 }
 
 pub fn watch_miller() { start(@level_number, is_watching: true) }
@@ -199,8 +208,9 @@ fn tick() {
 }
 
 fn mark_call(sailed: Play) {
-  // The player's last call is always noted.
+  // The player's last call is always noted, except in practice.
   claim sailed.is_watching
+    or sailed.is_practice
     or not sailed.log.voyage.is_finished()
     or progress.note_finish(sailed) called
 
@@ -210,7 +220,7 @@ fn mark_call(sailed: Play) {
 }
 
 fn note_result(sailed: Play) {
-  if sailed.log.voyage.is_finished() and not sailed.is_watching { progress.note_finish(sailed) }
+  if sailed.log.voyage.is_finished() and sailed.counts() { progress.note_finish(sailed) }
 }
 
 // A button that's let go in another window is never reported.

@@ -50,3 +50,17 @@ pub fn ferry_x(tab: BrowserTab) -> F64 { numbers_in(tab, ".ferry", "transform")[
 pub fn drops_drawn(tab: BrowserTab) -> Int { numbers_in(tab, ".spray", "d").size / 4 }
 
 pub fn text_of(tab: BrowserTab, selector: Str) -> Text { tab.texts(css(selector)).join(" | ") }
+
+pub fn reading(tab: BrowserTab) -> Text { text_of(tab, "#moment") }
+
+// The ferry, the drops in flight, in the buckets and in the pond, and the pails.
+pub fn instruments(tab: BrowserTab) -> Text {
+  "{text_of(tab, "#place")}, {tab.texts(css(".drops b")).join(" / ")}, {text_of(tab, "#pails")}"
+}
+
+pub fn marks(tab: BrowserTab) -> List<Text> {
+  List.filled_by(
+    tab.count(css(".marks span")),
+    number => tab.name_of(css(".marks span:nth-child({number + 1})")),
+  )
+}

@@ -1,6 +1,6 @@
 import test_tabs { BrowserTab, css, wait }
 import ./helpers {
-  ferry_x, is_stopped, numbers_in, open_game, open_route, point_at, text_of, throw_at, wind_to,
+  ferry_x, instruments, marks, reading, is_stopped, numbers_in, open_game, open_route, point_at, text_of, throw_at, wind_to,
   wind_to_end,
 }
 
@@ -19,20 +19,6 @@ fn open_with_two_throws() -> BrowserTab {
   wind_to(tab, "10")
   throw_at(tab, 640, 160)
   tab
-}
-
-fn reading(tab: BrowserTab) -> Text { text_of(tab, "#moment") }
-
-// The ferry, the drops in flight, in the buckets and in the pond, and the pails.
-fn instruments(tab: BrowserTab) -> Text {
-  "{text_of(tab, "#place")}, {tab.texts(css(".drops b")).join(" / ")}, {text_of(tab, "#pails")}"
-}
-
-fn marks(tab: BrowserTab) -> List<Text> {
-  List.filled_by(
-    tab.count(css(".marks span")),
-    number => tab.name_of(css(".marks span:nth-child({number + 1})")),
-  )
 }
 
 test "with nothing thrown, winding is disabled" {

@@ -74,6 +74,10 @@ pub fn verdict(pails: Int, par: Int) -> Text {
   "{thrown} The miller can do it with {par}."
 }
 
+pub fn practice_verdict(pails: Int) -> Text {
+  "You threw {pails.with_noun("pail", "pails")} in practice, which earns nothing."
+}
+
 // Which way the wheel has to turn to get to this stop from the one before.
 pub fn is_clockwise_to(route: [Landing], stop: Int) -> Bool {
   route[stop].meters > (if stop == 0 { 0 } else { route[stop - 1].meters })

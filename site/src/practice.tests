@@ -1,7 +1,7 @@
 import test_tabs { BrowserTab, css, role, wait }
 import ./helpers {
-  instruments, marks, numbers_in, open_game, open_route, point_at, reading, text_of, throw_at,
-  wind_to, wind_to_end,
+  instruments, is_stopped, marks, numbers_in, open_game, open_route, point_at, reading, text_of,
+  throw_at, wind_to, wind_to_end,
 }
 
 with test_tabs
@@ -157,4 +157,25 @@ test "Space presses the switch, and the game's keys work while it has the focus"
   for key in ["left", "space"] { tab.press(key) }
   tab.press_in("Practice", "l")
   expect setting(tab) == (true, "5 left") and reading(tab).starts_with("0.10 s")
+}
+
+test "a sixth pail waits until the pond can fill it, and the page says why" {
+  set_time_limit(120s)
+  tab = open_practice("Across the Pond")
+  for _ in 0..6 { throw_at(tab, 310, 450) }
+  for key in ["left", "space"] { tab.press_in(css("#stage"), key) }
+  expect instruments(tab) == "mid-pond, 300 / 0 / 0, 1 left" and not is_stopped(tab)
+  expect text_of(tab, "#commentary")
+    == "The pond is too low to fill a pail. Wait for water to fall back."
+
+  // Nothing is promised of a throw that can't be made.
+  wind_to(tab, "1")
+  expect text_of(tab, "#commentary") == "Time stands still, and the pond is too low to fill a pail."
+  expect tab.count(css(".target, .forecast, #promise span, #stage.ready")) == 0
+
+  wind_to(tab, "1.4")
+  expect text_of(tab, "#promise") == "This throw makes no calls."
+  expect text_of(tab, "#commentary") == "Time stands still while you aim for Willow Wharf."
+  throw_at(tab, 310, 450)
+  expect text_of(tab, "#pails") == "0 left"
 }

@@ -40,6 +40,7 @@ fn report(news: News) -> Text {
 
 fn advice(voyage: Voyage, is_holding: Bool, is_watching: Bool) -> Text {
   next = voyage.next_landing() else return "That's the whole route."
+  must_wait = voyage.pails_left > 0 and not voyage.water.can_fill_pail()
   match voyage.stage() {
     _ if is_watching and is_holding => "Time stands still, and the miller is waiting."
     _ if is_watching => "The miller is making for {next.title}."
@@ -48,6 +49,8 @@ fn advice(voyage: Voyage, is_holding: Bool, is_watching: Bool) -> Text {
     :waiting => "The wheel is at rest. Throw again for {next.title}."
     :stranded => "The pails are gone, and the wheel has stopped."
     _ if is_holding and voyage.pails_left == 0 => "Time stands still."
+    _ if is_holding and must_wait => "Time stands still, and the pond is too low to fill a pail."
+    _ if must_wait => "The pond is too low to fill a pail. Wait for water to fall back."
     _ if is_holding => "Time stands still while you aim for {next.title}."
     _ if voyage.pails_left > 0 => "Next is {next.title}. Press and hold to stop time and aim."
     _ => "Next is {next.title}. It's up to the wheel now."

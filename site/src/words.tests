@@ -45,3 +45,13 @@ test "the advice says that time stands still just when it does, whoever is saili
   is_stopped = is_holding and (pails > 0 or is_watching)
   expect advice(voyage, is_holding, is_watching).starts_with("Time stands still") == is_stopped
 }
+
+test "a low pond isn't mentioned once there's no pail to fill" {
+  var voyage = Voyage([:inn], :slow, pail_count: 6)
+  while voyage.pails_left > 0 {
+    if not voyage.throw(Aim { x: 300, y: 480 }) { voyage.advance() }
+  }
+
+  expect voyage.water.pond < 60
+  expect advice(voyage, false, false) == "Next is Otter Inn. It's up to the wheel now."
+}

@@ -3,10 +3,14 @@ import ../ripples { Ripple }
 import ../rules/pail { Aim, Drop, pond_surface }
 import ./units { coordinates, pixels }
 
-pub view Miller(pails_left: Int, is_aiming: Bool) {
+// The spare pails are stacked, since there's room for only two behind the miller.
+const spare_places = [(131, 266), (154, 266), (131, 247), (154, 247), (142, 228)]
+
+pub view Miller(pails_left: Int, has_thrown: Bool, is_aiming: Bool) {
   // The pail in hand is one of those that are left.
   for spare in 1..pails_left {
-    <g transform="translate({108 + spare * 23} 266) scale(0.8)"><Pail/></g>
+    (x, y) = spare_places[spare - 1]
+    <g transform="translate({x} {y}) scale(0.8)"><Pail/></g>
   }
   <g class="miller" class.aiming={is_aiming} transform="translate(184 276)">
     <path class="legs" d="M -6 -24 l -3 21 h 5 M 5 -24 l 4 21 h 5"/>
@@ -16,7 +20,7 @@ pub view Miller(pails_left: Int, is_aiming: Bool) {
       <circle class="face" cx="1" cy="-64" r="9"/>
       <path class="hat" d="M -14 -67 h 30 l -8 -4 q -7 -13 -15 0 Z"/>
       // The key starts the swing again with each throw.
-      <g class="arm" class.swung={pails_left < 3} key={pails_left}>
+      <g class="arm" class.swung={has_thrown} key={pails_left}>
         <path class="sleeve" d="M 0 -48 l 12 6 l 10 -6"/>
         if pails_left > 0 { <g transform="translate(26 -50) rotate(25)"><Pail/></g> }
       </g>

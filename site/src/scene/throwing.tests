@@ -1,4 +1,4 @@
-import test_tabs { wait }
+import test_tabs { css, wait }
 import ../helpers { numbers_in, open_game, throw_at }
 
 with test_tabs
@@ -14,4 +14,20 @@ test "the spray arrives inside the target's ellipse, and fills it" {
   drops = numbers_in(tab, ".spray", "d").chunks(4).list()
   furthest = drops.map(drop => ((drop[0] - 320.0) / rx).hypot((drop[1] - 300.0) / ry)).max()
   expect drops.size == 60 and 0.95 < (furthest else 0.0) <= 1.0
+}
+
+test "each practice pail is drawn where it can be seen, and the miller swings for every throw" {
+  set_time_limit(120s)
+  tab = open_game()
+  tab.click("Practice")
+  for pail in tab.bounding_boxes(css(".pail:not(.miller .pail)")) {
+    expect tab.bounding_boxes(css(".pail, .smock, .face")).count(part => part.overlaps(pail)) == 1
+  }
+
+  expect tab.count(css(".pail")) == 6 and tab.count(css(".swung")) == 0
+  for left in reverse 0..6 {
+    throw_at(tab, 310, 450)
+    expect tab.count(css(".pail")) == left and tab.count(css(".swung")) == 1
+    wait(500ms)
+  }
 }

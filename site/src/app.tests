@@ -100,11 +100,13 @@ fn is_within(inner: BoundingBox, outer: BoundingBox) -> Bool {
 
 fn playing_parts(tab: BrowserTab) -> List<BoundingBox> {
   tab.bounding_boxes(
-    css("#stage > svg, #time, #moment, .winder button, .controls button, header button")
+    css(
+      "#stage > svg, #time, #moment, .winder button, .controls button, .controls label, header button"
+    )
   )
 }
 
-test "the picture, the slider and the buttons fit, and the card neither moves nor hides them" {
+test "the picture, the slider and the controls fit, and the card neither moves nor hides them" {
   set_time_limit(120s)
   (width, height) = each((390, 800), (844, 390), (1280, 800))
   window = BoundingBox { x: 0.0, y: 0.0, width: F64(width), height: F64(height) }
@@ -112,7 +114,8 @@ test "the picture, the slider and the buttons fit, and the card neither moves no
   // This has the longest list of calls.
   tab = open_route("Cold Feet")
   tab.resize(width, height)
-  expect playing_parts(tab).size == 13 and playing_parts(tab).all(part => is_within(part, window))
+  if each(false, true) { tab.click("Practice") }
+  expect playing_parts(tab).size == 14 and playing_parts(tab).all(part => is_within(part, window))
 
   // This way of finishing it brings the tallest card.
   for (time, x, y) in [("", 620, 120), ("7.9", 680, 160), ("18.8", 590, 160)] {
@@ -130,7 +133,7 @@ test "the picture, the slider and the buttons fit, and the card neither moves no
     expect not card.overlaps(part)
   }
 
-  expect not tab.overflows_horizontally(css("html, .controls button"))
+  expect not tab.overflows_horizontally(css("html, .controls, .controls > *"))
   tab.click("Play again")
 }
 

@@ -30,7 +30,7 @@ pub view Help(on.close) {
         </p>
         <p>
           <strong>"Call. "</strong>
-          "The ferry has to be in the lit lane, going no faster than 0.6 m/s. Turning round there will do. You have three pails for the whole route."
+          "The ferry has to be in the lit lane, going no faster than 0.6 m/s. Turning round there will do. You have three pails for the whole route, or six in practice."
         </p>
         <p>
           <strong>"Look ahead. "</strong>
@@ -49,6 +49,10 @@ pub view Help(on.close) {
         <p>
           <strong>"Stuck? "</strong>
           "Take back a throw as often as you like, or press Show me to start the route again and watch the miller sail it."
+        </p>
+        <p>
+          <strong>"Practice. "</strong>
+          "Turn it on to learn a route with six pails, which earns nothing. Switching either way starts the route again. After five quick throws, the sixth waits until the pond can fill it."
         </p>
         <p>
           <strong>"By keyboard. "</strong>

@@ -179,3 +179,11 @@ test "a sixth pail waits until the pond can fill it, and the page says why" {
   throw_at(tab, 310, 450)
   expect text_of(tab, "#pails") == "0 left"
 }
+
+test "the help explains practice" {
+  tab = open_game()
+  tab.click("How to play")
+  for words in ["six pails", "earns nothing", "starts the route again", "the pond can fill it"] {
+    expect tab.has_text(css("dialog"), words)
+  }
+}

@@ -289,7 +289,7 @@ proof fn follows_by_waiting(
   tosses: [Toss],
   thrown: Int,
 ) {
-  require are_in_turn(legs, outset) and are_legs_of(legs, tosses)
+  require outset.tick == 0 and are_in_turn(legs, outset) and are_legs_of(legs, tosses)
   require 0 <= thrown <= legs.size and follows(log, outset, legs, thrown)
   claim by_waiting(outset, tosses[..thrown], log.voyage.tick) == log
 

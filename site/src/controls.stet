@@ -27,7 +27,12 @@ pub view Controls() {
       <Icon name={icons.eye}/>"Show me"
     </button>
     <label>
-      <input type="checkbox" role="switch" checked={game.is_practicing} on.change={game.toggle_practice()}/>
+      <input
+        type="checkbox"
+        role="switch"
+        checked={game.is_practicing}
+        on.change={game.toggle_practice()}
+      />
       "Practice"
     </label>
   </div>

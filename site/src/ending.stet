@@ -25,7 +25,9 @@ view Finished() {
       name={if is_starred { icons.star } else { icons.check }}
     />
     <h2>"Every call made"</h2>
-    <p>{if game.is_practicing { words.practice_verdict(pails) } else { words.verdict(pails, par) }}</p>
+    <p>
+      {if game.is_practicing { words.practice_verdict(pails) } else { words.verdict(pails, par) }}
+    </p>
     if not game.has_next_level { <p>"That was the last route, and the ferry can rest."</p> }
     <div class="buttons">
       if game.has_next_level {

@@ -1,7 +1,7 @@
 import test_tabs { BrowserTab, css, wait }
 import ./helpers {
-  ferry_x, instruments, marks, reading, is_stopped, numbers_in, open_game, open_route, point_at, text_of, throw_at, wind_to,
-  wind_to_end,
+  ferry_x, instruments, marks, reading, is_stopped, numbers_in, open_game, open_route, point_at,
+  text_of, throw_at, wind_to, wind_to_end,
 }
 
 with test_tabs

@@ -18,7 +18,11 @@ pub view Scene(voyage: Voyage, aim: Aim?, future: Logbook?, earlier_aim: Aim?, r
   <Ripples ripples={ripples}/>
   <Rope position={voyage.ferry()}/>
   <Waterwheel wheel={voyage.wheel} loads={voyage.water.loads()}/>
-  <Miller pails_left={voyage.pails_left} has_thrown={voyage.pails_thrown() > 0} is_aiming={aim is not none}/>
+  <Miller
+    pails_left={voyage.pails_left}
+    has_thrown={voyage.pails_thrown() > 0}
+    is_aiming={aim is not none}
+  />
   <Spray drops={voyage.water.flight}/>
   if earlier_aim is some(earlier) { <EarlierAim aim={earlier}/> }
   if aim is some(target) { <Arc aim={target}/> }

@@ -1,0 +1,107 @@
+// Every pail goes to the target that was shown as it was thrown.
+import test_tabs { BrowserTab, css, role }
+import ./helpers {
+  instruments, numbers_in, open_game, open_route, point_at, reading, text_of, throw_at, wind_to,
+  wind_to_end,
+}
+
+with test_tabs
+
+const picture = role(:img, "The millpond")
+
+fn target(tab: BrowserTab) -> (F64, F64)? {
+  if tab.count(css(".target")) == 0 { return none }
+  place = numbers_in(tab, ".target", "transform")
+  (place[0], place[1])
+}
+
+fn expect_finish(tab: BrowserTab, time: Str) {
+  wind_to_end(tab)
+  expect reading(tab) == "{time} s of {time} s" and text_of(tab, ".ending h2") == "Every call made"
+}
+
+fn aim_taken_back(tab: BrowserTab) -> (F64, F64)? {
+  tab.press("z")
+  target(tab)
+}
+
+test "a click throws at the target after winding has changed the line under the picture" {
+  set_time_limit(120s)
+  tab = open_route("Across the Pond")
+  tab.resize(850, 1000)
+  throw_at(tab, 510, 120)
+  wind_to(tab, "0")
+  point_at(tab, 600, 160)
+  for _ in 0..122 { tab.press("l") }
+  expect reading(tab).starts_with("12.20 s") and target(tab) == (600.0, 160.0)
+  expect text_of(tab, "#promise") == "This throw finishes the route."
+  tab.pointer_down()
+  tab.pointer_up()
+  expect_finish(tab, "20.76")
+  expect tab.count(css(".medal.gold")) == 1 and aim_taken_back(tab) == (600.0, 160.0)
+}
+
+test "a finger that's held still on an upright tablet throws at the target" {
+  tab = open_route("The Cider Run")
+  tab.resize(834, 1194)
+  tab.finger_down(picture, 700.0, 200.0)
+  tab.finger_up()
+  wind_to(tab, "9.7")
+  for _ in 0..5 { tab.press("shift+l") }
+  tab.press("p")
+  tab.finger_down(picture, 700.0, 120.0)
+  expect reading(tab).starts_with("9.74 s") and target(tab) == (700.0, 120.0)
+  expect text_of(tab, "#promise") == "This throw finishes the route."
+  tab.finger_up()
+  expect_finish(tab, "17.78")
+  expect aim_taken_back(tab) == (700.0, 120.0)
+}
+
+test "letting go throws at the target that the arrow keys have moved" {
+  tab = open_game()
+  point_at(tab, 580, 160)
+  tab.pointer_down()
+  for _ in 0..10 { tab.press("right") }
+  expect target(tab) == (640.0, 160.0)
+  tab.pointer_up()
+  expect_finish(tab, "4.56")
+  expect aim_taken_back(tab) == (640.0, 160.0)
+}
+
+test "a phone that's turned with the pail in hand throws at the target" {
+  tab = open_game()
+  tab.resize(390, 800)
+  tab.finger_down(picture, 640.0, 160.0)
+  tab.resize(844, 390)
+  expect target(tab) == (640.0, 160.0)
+  tab.finger_up()
+  expect_finish(tab, "4.56")
+  expect aim_taken_back(tab) == (640.0, 160.0)
+}
+
+test "a press brings the target to the pointer, from where Take back left it" {
+  tab = open_game()
+  throw_at(tab, 640, 160)
+  point_at(tab, 500, 200)
+  expect aim_taken_back(tab) == (640.0, 160.0)
+  tab.pointer_down()
+  expect target(tab) == (500.0, 200.0) and text_of(tab, "#promise") == "This throw makes no calls."
+  tab.pointer_up()
+  wind_to_end(tab)
+  expect reading(tab) == "17.34 s of 17.34 s" and text_of(tab, "#place") == "3.5 m west"
+  expect tab.count(css(".route .done")) == 0
+}
+
+test "a drag to the pond throws nothing, and a drag in the sky throws where it ends" {
+  tab = open_game()
+  point_at(tab, 640, 160)
+  tab.pointer_down()
+  point_at(tab, 640, 600)
+  tab.pointer_up()
+  expect instruments(tab) == "mid-pond, 0 / 0 / 300, 3 left"
+  point_at(tab, 500, 200)
+  tab.pointer_down()
+  point_at(tab, 640, 160)
+  tab.pointer_up()
+  expect_finish(tab, "4.56")
+}

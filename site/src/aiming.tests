@@ -1,4 +1,5 @@
 // Every pail goes to the target that was shown as it was thrown.
+import random
 import test_tabs { BrowserTab, css, role }
 import ./helpers {
   instruments, numbers_in, open_game, open_route, point_at, reading, text_of, throw_at, wind_to,
@@ -104,4 +105,47 @@ test "a drag to the pond throws nothing, and a drag in the sky throws where it e
   point_at(tab, 640, 160)
   tab.pointer_up()
   expect_finish(tab, "4.56")
+}
+
+// What can happen between picking up the pail and throwing it.
+type Meanwhile = drag | drag_to_pond | arrow_key | change_of_window
+
+const windows = [(390, 800), (844, 390), (850, 1000), (834, 1194), (1280, 800), (800, 600)]
+
+fn drag_to(tab: BrowserTab, is_touch: Bool, x: Int, y: Int) {
+  if is_touch { tab.finger_move(picture, F64(x), F64(y)) } else { point_at(tab, x, y) }
+}
+
+test "whatever happens with the pail in hand, it goes to the target that's shown" {
+  set_time_limit(120s)
+  (is_touch, seed) = (each(false, true), each(0..3))
+  var dice = random.new(u64(seed))
+  tab = open_game()
+  for _ in 0..10 {
+    (x, y) = (300 + dice.below(600), 80 + dice.below(400))
+    if is_touch {
+      tab.finger_down(picture, F64(x), F64(y))
+    } else {
+      point_at(tab, x, y)
+      tab.pointer_down()
+    }
+
+    for _ in 0..1 + dice.below(3) {
+      match Meanwhile.all[dice.below(Meanwhile.all.size)] {
+        :drag => drag_to(tab, is_touch, dice.below(1200), dice.below(500))
+        :drag_to_pond => drag_to(tab, is_touch, dice.below(1200), 600)
+        :arrow_key => tab.press(["left", "up", "shift+right", "shift+down"][dice.below(4)])
+        :change_of_window => {
+          (width, height) = windows[dice.below(windows.size)]
+          tab.resize(width, height)
+        }
+      }
+    }
+
+    shown = target(tab)
+    if shown is not none and dice.below(4) == 0 { tab.press_in(css("#stage"), "space") }
+    if is_touch { tab.finger_up() } else { tab.pointer_up() }
+    expect text_of(tab, "#pails") == if shown is none { "3 left" } else { "2 left" }
+    if shown is not none { expect aim_taken_back(tab) == shown }
+  }
 }

@@ -3,6 +3,7 @@ import ./ending { Ending }
 import ./game { Grip }
 import ./ripples
 import ./rules/pail { Aim }
+import ./rules/play { Play }
 import ./rules/space { scene_height, scene_width }
 import ./scene/scene { Scene }
 import ./words
@@ -57,6 +58,11 @@ fn move(event: PointerEvent) {
 }
 
 fn release(event: PointerEvent) {
+  // Letting go throws at the target that's shown, and throws nothing if none is.
+  claim every Play.throw(_, aim) returned is_thrown {
+    if is_thrown { old game.shown_aim == aim }
+  }
+
   if not is_holding_pail(event) { return }
   game.lower_pail()
   game.point_at(aim_under(event) else return)

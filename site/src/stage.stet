@@ -64,9 +64,9 @@ fn release(event: PointerEvent) {
   }
 
   if not is_holding_pail(event) { return }
+  has_target = game.shown_aim is not none
   game.lower_pail()
-  game.point_at(aim_under(event) else return)
-  game.throw()
+  if has_target { game.throw() }
 }
 
 fn throw_by_key(event: KeyEvent) {

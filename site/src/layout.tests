@@ -1,0 +1,84 @@
+// The picture never moves by itself while a route is played.
+import test_tabs { BoundingBox, BrowserTab, css, wait }
+import ./helpers { open_game, open_route, text_of, throw_at, wind_to, wind_to_end }
+import ./rules/levels { levels }
+
+with test_tabs
+
+fn picture(tab: BrowserTab) -> BoundingBox { tab.bounding_box(css("#stage > svg")) }
+
+fn scroll_down(tab: BrowserTab, pixels: Int) { tab.scroll_by(css("html"), 0.0, F64(pixels)) }
+
+test "the picture stays put as the line under it changes, and through Show me to its card" {
+  set_time_limit(120s)
+  (width, height) = each((834, 1194), (850, 1000))
+  tab = open_route("The Cider Run")
+  tab.resize(width, height)
+  place = picture(tab)
+  throw_at(tab, 700, 200)
+  for time in ["3", "4", "9.7", "12"] {
+    wind_to(tab, time)
+    expect picture(tab) == place
+    tab.click("Stop time")
+    wait(200ms)
+    expect picture(tab) == place
+  }
+
+  wind_to_end(tab)
+  expect picture(tab) == place
+  tab.click("Show me")
+  expect picture(tab) == place
+  wind_to_end(tab)
+  expect tab.is_visible("That's the miller's way") and picture(tab) == place
+}
+
+test "in a short window, the card takes the focus without scrolling the picture away" {
+  tab = open_game()
+  tab.resize(800, 600)
+  place = picture(tab)
+  throw_at(tab, 640, 160)
+  wait(6s)
+  expect tab.is_focused("Next route") and picture(tab) == place
+}
+
+test "an arrow key doesn't scroll to the picture" {
+  tab = open_game()
+  tab.resize(390, 600)
+  scroll_down(tab, 100)
+  place = picture(tab)
+  tab.press("right")
+  expect place.y < 0.0 and tab.is_focused(css("#stage")) and picture(tab) == place
+}
+
+test "taking hold of a slider that's half out of the window doesn't scroll to it" {
+  tab = open_game()
+  tab.resize(390, 600)
+  throw_at(tab, 640, 160)
+  scroll_down(tab, 310)
+  (place, slider) = (picture(tab), tab.bounding_box("Time"))
+  tab.point_at(css("html"), slider.x + 50.0, 320.0)
+  tab.pointer_down()
+  expect slider.y < 0.0 and tab.is_focused("Time") and picture(tab) == place
+}
+
+test "a page that's scrolled to its foot stays there when the card goes" {
+  tab = open_game()
+  tab.resize(390, 800)
+  throw_at(tab, 640, 160)
+  wait(6s)
+  scroll_down(tab, 2000)
+  place = picture(tab)
+  tab.press("j")
+  expect place.y < 0.0 and text_of(tab, ".ending") == "" and picture(tab) == place
+}
+
+test "the tenth star doesn't wrap the title, in a window that has only just room for it" {
+  tab = open_game()
+  results = levels[1..10].map(level => "\"{level.title}\":{level.par()}")
+  tab.store(:local, "record", "\{\"fewest_pails\":\{{results.join(",")}}}")
+  tab.resize(1153, 611)
+  place = picture(tab)
+  throw_at(tab, 640, 160)
+  wind_to_end(tab)
+  expect text_of(tab, "#stars") == "10 of 12" and picture(tab) == place
+}

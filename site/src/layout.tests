@@ -1,6 +1,7 @@
 // The picture never moves by itself while a route is played.
+import random
 import test_tabs { BoundingBox, BrowserTab, css, wait }
-import ./helpers { open_game, open_route, text_of, throw_at, wind_to, wind_to_end }
+import ./helpers { open_game, open_route, point_at, text_of, throw_at, wind_to, wind_to_end }
 import ./rules/levels { levels }
 
 with test_tabs
@@ -81,4 +82,32 @@ test "the tenth star doesn't wrap the title, in a window that has only just room
   throw_at(tab, 640, 160)
   wind_to_end(tab)
   expect text_of(tab, "#stars") == "10 of 12" and picture(tab) == place
+}
+
+// These try each layout where it's tightest, and the test draws some more.
+const windows = [(320, 568), (390, 800), (700, 250), (844, 390), (850, 1000), (900, 520)]
+
+// Three throws with winding and running time between them, and then a card that comes and goes.
+const keys = "space pageup p pageup p up space pageup p up space end j l z r"
+
+test "nothing that's done or said moves the picture, in any window, scrolled or not" {
+  set_time_limit(120s)
+  number = each(0..windows.size + 4)
+  var dice = random.new(u64(number))
+  (width, height) = windows.get(number) else (320 + dice.below(1000), 300 + dice.below(900))
+  tab = open_route("The Cider Run")
+  point_at(tab, 700, 200)
+  tab.resize(width, height)
+  for is_scrolled in [false, true] {
+    for key in keys.words() {
+      // A test's own steps may scroll, so they come before the picture is measured.
+      tab.focus(if key is "pageup" | "end" { "Time" } else { css("#stage") })
+      if is_scrolled { scroll_down(tab, 2000) }
+      place = picture(tab)
+      tab.press(key)
+      wait(100ms)
+      expect picture(tab) == place
+      expect tab.count(css(".ending")) == if key is "end" | "l" { 1 } else { 0 }
+    }
+  }
 }

@@ -13,6 +13,8 @@
   --mint: #8fe0b8;
 }
 
+/* A scrollbar that came and went would resize the picture. */
+html { overflow-y: scroll; }
 body { background: var(--night); }
 
 dialog { background: var(--panel); }

@@ -1,13 +1,16 @@
-/* The picture is as large as it can be with the whole game still in the window. */
+/* The picture is as large as it can be with the whole game still in the window. Its place depends on
+   the window alone, so the game is centered by its usual height, and a line that wraps grows down. */
 main {
   --picture-width: max(30rem, (100dvh - 13rem) * 1200 / 760);
+  --picture-height: calc(min(var(--picture-width), 100vw - 21.25rem) * 760 / 1200);
+  --usual-height: max(40rem, var(--picture-height) + 9.7rem);
 
   display: grid;
   grid-template-columns: minmax(0, var(--picture-width)) 17.5rem;
-  place-content: center;
+  place-content: start center;
   gap: 0.6rem 1.25rem;
   min-height: 100dvh;
-  padding: 0.6rem 1.25rem;
+  padding: max(0.6rem, (100dvh - var(--usual-height)) / 2) 1.25rem 0.6rem;
   background: none;
 }
 
@@ -15,7 +18,9 @@ header { grid-column: 1 / -1; display: flex; align-items: center; gap: 0.25rem; 
 h1 { margin: 0; font-size: 1.7rem; font-weight: 600; }
 h1 em { color: var(--lantern); }
 .tagline { margin: 0.35rem 0 0 0.75rem; color: var(--mist); font: italic 1rem var(--font-heading); }
-#stars { margin-left: auto; display: flex; align-items: center; gap: 0.35rem; padding: 0 0.5rem; color: var(--lantern); white-space: nowrap; }
+
+/* This has room for two figures from the start, or the tenth star could wrap the title. */
+#stars { min-width: 12ch; margin-left: auto; display: flex; align-items: center; justify-content: end; gap: 0.35rem; padding: 0 0.5rem; color: var(--lantern); white-space: nowrap; }
 
 #commentary { min-height: 2.35rem; margin: 0; padding-top: 0.45rem; font: 1.1rem var(--font-heading); text-align: center; }
 
@@ -39,7 +44,7 @@ h2 { margin: 0.1rem 0 0.2rem; font: 600 1.25rem var(--font-heading); }
 }
 
 @media (max-width: 52rem) {
-  main { grid-template-columns: minmax(0, var(--picture-width)); align-content: start; padding: 0.5rem; }
+  main { grid-template-columns: minmax(0, var(--picture-width)); padding: 0.5rem; }
   h1 { font-size: 1.2rem; }
   #commentary { min-height: 3.2rem; padding-top: 0.2rem; font-size: 1rem; }
 }
@@ -76,7 +81,7 @@ h2 { margin: 0.1rem 0 0.2rem; font: 600 1.25rem var(--font-heading); }
 
   header { grid-area: header; }
   header h1 { flex: 1; font-size: 0.9rem; line-height: 1.05; }
-  #stars { padding: 0; font-size: 0.8rem; }
+  #stars { min-width: auto; padding: 0; font-size: 0.8rem; }
   .wide-only { display: none; }
   .play { display: contents; }
   .play > :global(.stage) { grid-area: stage; align-self: start; }

@@ -33,7 +33,8 @@ claim never uses Storage.set except [progress.note_finish, sound.toggle]
 // run a copy.
 claim never uses Voyage.advance except [game.tick, game.jump_to, look_ahead, Leg.new, Play.new]
 
-// The player throws only by letting go or by a key, so no pointer gets round the claim on `release`.
+// The player throws only by letting go or by a key, so no pointer gets round the claim on
+// `release`.
 claim never uses Play.throw except [stage.release, stage.throw_by_key]
 
 view Page() {

@@ -28,10 +28,15 @@ button:not(.primary) { background: #2d3860; }
   from { opacity: 0; translate: 0 -0.75rem; }
 }
 
-/* A small picture has no room for the card, so it goes under the buttons, or else beside the picture. */
+/* A small picture has little room for the card, so it goes under the buttons, or else beside the picture. */
 @media (max-width: 52rem), (max-height: 32rem) {
   .ending { position: static; grid-row: -2; width: auto; margin-top: 0.5rem; background: var(--panel); }
   .medal { display: none; }
+}
+
+/* Nothing scrolls to the card, so it stays on the picture where the window ends too soon after the buttons. */
+@media (max-width: 52rem) and (height < calc(60vw + 26.5rem)) and ((height > 32rem) or (width < 38rem)) {
+  .ending { position: absolute; top: 0.3rem; right: 0.3rem; grid-row: auto; gap: 0.2rem; width: 18rem; margin: 0; padding: 0.5rem; }
 }
 
 @media (max-height: 32rem) and (min-width: 38rem) {

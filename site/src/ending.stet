@@ -2,6 +2,7 @@
 import icons { Icon }
 import ./game
 import ./rules/record { award_for }
+import ./scrolling { focus_in_place }
 import ./winder
 import ./words
 
@@ -65,7 +66,12 @@ view Stranded() {
 
 // This takes the focus as the card appears, unless that would take it from someone who is winding.
 view MainButton(children: view(), ...button) {
-  var takes_focus = not winder.has_focus()
-
-  <button class="primary" autofocus={@takes_focus} ...>children()</button>
+  <button
+    id="main-button"
+    class="primary"
+    on.mount={if not winder.has_focus() { focus_in_place("main-button") }}
+    ...
+  >
+    children()
+  </button>
 }

@@ -1,6 +1,7 @@
 // Playing by keyboard. One list feeds both the keys and the help that describes them.
 import widgets/shortcuts { Command, Listener }
 import ./game { Step }
+import ./scrolling { focus_in_place }
 
 pub type Order =
   | nudge(x: Int, y: Int)
@@ -49,7 +50,7 @@ pub fn press(event: KeyEvent) {
       game.nudge(x, y)
 
       // With the focus on the picture, Space throws, and doesn't press whichever button had it.
-      Window.focus("stage")
+      focus_in_place("stage")
     }
     :wind(way) => game.wind(way)
     :stop_time => game.toggle_pause()

@@ -42,6 +42,28 @@ test "in a short window, the card takes the focus without scrolling the picture 
   expect tab.is_focused("Next route") and picture(tab) == place
 }
 
+test "the card can be seen without scrolling, and hides neither the slider nor the buttons" {
+  set_time_limit(120s)
+
+  // This way of finishing it brings the tallest card.
+  tab = open_route("Cold Feet")
+  for (time, x, y) in [("", 620, 120), ("7.9", 680, 160), ("18.8", 590, 160)] {
+    if time != "" { wind_to(tab, time) }
+    throw_at(tab, x, y)
+  }
+
+  wind_to_end(tab)
+  wait(1s)
+  for width in [320, 360, 375, 480, 600, 672, 768, 832] {
+    for height in [400, 553, 600, 640, 667, 720, 800, 860, 930] {
+      tab.resize(width, height)
+      card = tab.bounding_box(css(".ending"))
+      expect card.x >= 0.0 and card.y >= 0.0 and card.y + card.height <= F64(height)
+      expect not tab.bounding_boxes(css(".winder, .controls")).any(part => card.overlaps(part))
+    }
+  }
+}
+
 test "an arrow key doesn't scroll to the picture" {
   tab = open_game()
   tab.resize(390, 600)

@@ -3,6 +3,7 @@ import icons { Icon }
 import ./game { Step }
 import ./rules/space { ticks_a_second }
 import ./rules/tenths { nearest_stop }
+import ./scrolling { focus_in_place }
 import ./words
 
 const delay_before_repeats = 400ms
@@ -21,7 +22,7 @@ fn grab(event: PointerEvent) {
   game.wind_to(game.moment)
 
   // A finger doesn't bring the focus by itself.
-  Window.focus("time")
+  focus_in_place("time")
 }
 
 // Left to itself, the slider would move by a hundredth of its length, and the arrows would aim too.

@@ -9,9 +9,9 @@ main {
   grid-template-columns: minmax(0, var(--picture-width)) 17.5rem;
   place-content: start center;
   gap: 0.6rem 1.25rem;
-  min-height: 100dvh;
   padding: max(0.6rem, (100dvh - var(--usual-height)) / 2) 1.25rem 0.6rem;
   background: none;
+  overflow-anchor: none;
 }
 
 header { grid-column: 1 / -1; display: flex; align-items: center; gap: 0.25rem; }

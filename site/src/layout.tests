@@ -95,6 +95,24 @@ test "a page that's scrolled to its foot stays there when the card goes" {
   expect place.y < 0.0 and text_of(tab, ".ending") == "" and picture(tab) == place
 }
 
+test "the room that's kept for a scrolled page goes when it's scrolled back, or the window changes" {
+  tab = open_game()
+  tab.resize(390, 800)
+  height = tab.bounding_box(css("main")).height
+  throw_at(tab, 640, 160)
+  wait(6s)
+  scroll_down(tab, 2000)
+  tab.press("r")
+  if each(false, true) {
+    scroll_down(tab, -2000)
+    expect tab.bounding_box(css("main")).height == height
+  } else {
+    tab.resize(844, 390)
+    expect tab.bounding_box(css("main"))
+      == BoundingBox { x: 0.0, y: 0.0, width: 844.0, height: 390.0 }
+  }
+}
+
 test "the tenth star doesn't wrap the title, in a window that has only just room for it" {
   tab = open_game()
   results = levels[1..10].map(level => "\"{level.title}\":{level.par()}")

@@ -80,6 +80,19 @@ test "a phone that's turned with the pail in hand throws at the target" {
   expect aim_taken_back(tab) == (640.0, 160.0)
 }
 
+test "a change of window that undoes a scroll doesn't move the target" {
+  tab = open_game()
+  tab.resize(390, 800)
+  tab.scroll_by(css("html"), 0.0, 30.0)
+  point_at(tab, 600, 160)
+  tab.pointer_down()
+  point_at(tab, 640, 160)
+  tab.resize(844, 390)
+  expect target(tab) == (640.0, 160.0)
+  tab.pointer_up()
+  expect_finish(tab, "4.56")
+}
+
 test "a press brings the target to the pointer, from where Take back left it" {
   tab = open_game()
   throw_at(tab, 640, 160)

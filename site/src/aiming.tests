@@ -134,7 +134,10 @@ test "whatever happens with the pail in hand, it goes to the target that's shown
   (is_touch, seed) = (each(false, true), each(0..3))
   var dice = random.new(u64(seed))
   tab = open_game()
+  tab.resize(390, 800)
   for _ in 0..10 {
+    // This is little enough to leave the whole picture in the window.
+    for pixels in [-2000, dice.below(40)] { tab.scroll_by(css("html"), 0.0, F64(pixels)) }
     (x, y) = (300 + dice.below(600), 80 + dice.below(400))
     if is_touch {
       tab.finger_down(picture, F64(x), F64(y))
@@ -150,7 +153,9 @@ test "whatever happens with the pail in hand, it goes to the target that's shown
         :arrow_key => tab.press(["left", "up", "shift+right", "shift+down"][dice.below(4)])
         :change_of_window => {
           (width, height) = windows[dice.below(windows.size)]
+          before = target(tab)
           tab.resize(width, height)
+          expect target(tab) == before
         }
       }
     }

@@ -12,9 +12,9 @@ import ./sound
 const hurried_rate = 3.0
 const millers_pause = 1500ms
 
-// The pointer that's holding the pail. It's astray if it has been dragged to where letting go won't
-// throw.
-pub data Grip { pointer: Int, is_astray: Bool = false }
+// The pointer that's holding the pail, and its place in the window. It's astray if it has been
+// dragged to where letting go won't throw.
+pub data Grip { pointer: Int, place: (F64, F64), is_astray: Bool = false }
 
 pub type Sheet = timetable | help
 

@@ -36,6 +36,8 @@ fn aim_under(event: PointerEvent) -> Aim? {
   if 0 <= x <= scene_width and 0 <= y <= shoreline { Aim.toward(x, y) } else { none }
 }
 
+fn place_of(event: PointerEvent) -> (F64, F64) { (event.client_x, event.client_y) }
+
 fn is_holding_pail(event: PointerEvent) -> Bool { game.grip?.pointer == event.id }
 
 fn press(event: PointerEvent) {
@@ -43,13 +45,15 @@ fn press(event: PointerEvent) {
   event.stop_propagation()
   if event.button != 0 or game.grip is not none or has_fallen_through(event) { return }
   game.point_at(aim_under(event) else return)
-  game.raise_pail(Grip { pointer: event.id })
+  game.raise_pail(Grip { pointer: event.id, place: place_of(event) })
 }
 
 fn move(event: PointerEvent) {
   target = aim_under(event)
   if is_holding_pail(event) {
-    game.raise_pail(Grip { pointer: event.id, is_astray: target is none })
+    // A drag also hears of the picture moving under it, as it can when the window changes.
+    if game.grip?.place == place_of(event) { return }
+    game.raise_pail(Grip { pointer: event.id, place: place_of(event), is_astray: target is none })
   } else if game.grip is not none {
     return
   }

@@ -2,8 +2,8 @@
 import random
 import test_tabs { BrowserTab, css, role }
 import ./helpers {
-  instruments, numbers_in, open_game, open_route, point_at, reading, text_of, throw_at, wind_to,
-  wind_to_end,
+  instruments, is_stopped, numbers_in, open_game, open_route, point_at, reading, text_of, throw_at,
+  wind_to, wind_to_end,
 }
 
 with test_tabs
@@ -67,6 +67,20 @@ test "letting go throws at the target that the arrow keys have moved" {
   tab.pointer_up()
   expect_finish(tab, "4.56")
   expect aim_taken_back(tab) == (640.0, 160.0)
+}
+
+test "letting go after an arrow key throws while the wheel is turning too" {
+  tab = open_route("Across the Pond")
+  throw_at(tab, 510, 120)
+  wind_to(tab, "12.2")
+  tab.press("p")
+  point_at(tab, 594, 160)
+  tab.pointer_down()
+  tab.press("right")
+  expect is_stopped(tab) and target(tab) == (600.0, 160.0)
+  tab.pointer_up()
+  expect text_of(tab, "#pails") == "1 left" and not is_stopped(tab)
+  expect_finish(tab, "20.76")
 }
 
 test "a phone that's turned with the pail in hand throws at the target" {

@@ -145,10 +145,18 @@ fn drag_to(tab: BrowserTab, is_touch: Bool, x: Int, y: Int) {
 
 test "whatever happens with the pail in hand, it goes to the target that's shown" {
   set_time_limit(120s)
-  (is_touch, seed) = (each(false, true), each(0..3))
+  (is_touch, seed) = (each(false, true), each(0..4))
   var dice = random.new(u64(seed))
   tab = open_game()
   tab.resize(390, 800)
+
+  // Half of these are in mid-voyage.
+  if seed % 2 == 1 {
+    throw_at(tab, 540, 130)
+    wind_to(tab, "3")
+  }
+
+  pails = 3 - seed % 2
   for _ in 0..10 {
     // This is little enough to leave the whole picture in the window.
     for pixels in [-2000, dice.below(40)] { tab.scroll_by(css("html"), 0.0, F64(pixels)) }
@@ -177,7 +185,7 @@ test "whatever happens with the pail in hand, it goes to the target that's shown
     shown = target(tab)
     if shown is not none and dice.below(4) == 0 { tab.press_in(css("#stage"), "space") }
     if is_touch { tab.finger_up() } else { tab.pointer_up() }
-    expect text_of(tab, "#pails") == if shown is none { "3 left" } else { "2 left" }
+    expect text_of(tab, "#pails") == "{if shown is none { pails } else { pails - 1 }} left"
     if shown is not none { expect aim_taken_back(tab) == shown }
   }
 }

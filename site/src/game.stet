@@ -109,7 +109,9 @@ pub fn point_at(target: Aim) { @aim = target }
 
 pub fn nudge(x: Int, y: Int) {
   @aim = Aim.toward(@aim.x + x, @aim.y + y)
-  pause()
+
+  // Unlike `pause`, this leaves the pail in hand, so letting go still throws it.
+  if @can_pause { @is_paused = true }
 }
 
 pub fn raise_pail(held: Grip) {

@@ -39,7 +39,12 @@ claim never uses Voyage.advance except [game.tick, game.jump_to, look_ahead, Leg
 claim never uses Play.throw except [stage.release, stage.throw_by_key]
 
 view Page() {
-  <main class="dark" style.min-height="{scrolling.depth_shown}px" on.keydown={keys.press(event)} on.pointerdown={stage.note_press(event)}>
+  <main
+    class="dark"
+    style.min-height="max(100dvh, {scrolling.depth_shown}px)"
+    on.keydown={keys.press(event)}
+    on.pointerdown={stage.note_press(event)}
+  >
     <Masthead/>
     <section class="play" aria-label="Game">
       <Stage/>

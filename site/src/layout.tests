@@ -113,6 +113,12 @@ test "the room that's kept for a scrolled page goes when it's scrolled back, or 
   }
 }
 
+test "the page's background reaches the foot of a tall window" {
+  tab = open_game()
+  tab.resize(850, 1000)
+  expect tab.bounding_box(css("main")).height == 1000.0
+}
+
 test "the tenth star doesn't wrap the title, in a window that has only just room for it" {
   tab = open_game()
   results = levels[1..10].map(level => "\"{level.title}\":{level.par()}")

@@ -1,4 +1,5 @@
-// The card that's shown when a voyage is over. It leaves the wheel in view, since that runs on.
+// The card that's shown when a voyage is over. Where there's room, it leaves the wheel in view,
+// since that runs on.
 import icons { Icon }
 import ./game
 import ./rules/record { award_for }

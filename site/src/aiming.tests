@@ -2,28 +2,17 @@
 import random
 import test_tabs { BrowserTab, css, role }
 import ./helpers {
-  instruments, is_stopped, numbers_in, open_game, open_route, point_at, reading, text_of, throw_at,
-  wind_to, wind_to_end,
+  aim_taken_back, instruments, is_stopped, open_game, open_route, point_at, reading, target,
+  text_of, throw_at, wind_to, wind_to_end,
 }
 
 with test_tabs
 
 const picture = role(:img, "The millpond")
 
-fn target(tab: BrowserTab) -> (F64, F64)? {
-  if tab.count(css(".target")) == 0 { return none }
-  place = numbers_in(tab, ".target", "transform")
-  (place[0], place[1])
-}
-
 fn expect_finish(tab: BrowserTab, time: Str) {
   wind_to_end(tab)
   expect reading(tab) == "{time} s of {time} s" and text_of(tab, ".ending h2") == "Every call made"
-}
-
-fn aim_taken_back(tab: BrowserTab) -> (F64, F64)? {
-  tab.press("z")
-  target(tab)
 }
 
 test "a click throws at the target after winding has changed the line under the picture" {
@@ -187,5 +176,15 @@ test "whatever happens with the pail in hand, it goes to the target that's shown
     if is_touch { tab.finger_up() } else { tab.pointer_up() }
     expect text_of(tab, "#pails") == "{if shown is none { pails } else { pails - 1 }} left"
     if shown is not none { expect aim_taken_back(tab) == shown }
+  }
+}
+
+test "neither the pointer nor the arrow keys take the target beyond the miller's reach" {
+  tab = open_game()
+  point_at(tab, 1100, 20)
+  expect target(tab) == (900.0, 80.0)
+  for (key, x) in [("right", 900.0), ("up", 900.0), ("left", 894.0)] {
+    tab.press(key)
+    expect target(tab) == (x, 80.0)
   }
 }

@@ -46,6 +46,18 @@ pub fn numbers_in(tab: BrowserTab, selector: Str, name: Str) -> List<F64> {
   spaced.words().list().filter_map(word => word.to_float())
 }
 
+// Where the target is drawn, if one is shown.
+pub fn target(tab: BrowserTab) -> (F64, F64)? {
+  if tab.count(css(".target")) == 0 { return none }
+  place = numbers_in(tab, ".target", "transform")
+  (place[0], place[1])
+}
+
+pub fn aim_taken_back(tab: BrowserTab) -> (F64, F64)? {
+  tab.press("z")
+  target(tab)
+}
+
 pub fn ferry_x(tab: BrowserTab) -> F64 { numbers_in(tab, ".ferry", "transform")[0] }
 pub fn drops_drawn(tab: BrowserTab) -> Int { numbers_in(tab, ".spray", "d").size / 4 }
 

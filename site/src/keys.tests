@@ -1,5 +1,8 @@
 import test_tabs { BrowserTab, css, wait }
-import ./helpers { drops_drawn, ferry_x, numbers_in, open_game, point_at, text_of, throw_at }
+import ./helpers {
+  aim_taken_back, drops_drawn, ferry_x, is_stopped, numbers_in, open_game, open_route, point_at,
+  reading, target, text_of, throw_at, wind_to, wind_to_end,
+}
 
 with test_tabs
 
@@ -158,4 +161,59 @@ test "the help explains winding, and lists its keys" {
   for words in ["Time slider", "made again", "A tenth of a second earlier", "1/120 s later"] {
     expect tab.has_text(css("dialog"), words)
   }
+}
+
+test "Space throws at the latest aim while time is running and no target is shown" {
+  set_time_limit(120s)
+  tab = open_route("Across the Pond")
+  throw_at(tab, 510, 120)
+  point_at(tab, 640, 160)
+  wait(10s)
+  expect target(tab) is none
+  tab.press("space")
+  expect reading(tab) == "10.00 s of 26.66 s" and text_of(tab, "#pails") == "1 left"
+  wind_to_end(tab)
+  expect text_of(tab, "#place") == "2.5 m east" and aim_taken_back(tab) == (640.0, 160.0)
+}
+
+test "Space throws a pail that's been dragged over the pond, and letting go throws no other" {
+  tab = open_game()
+  point_at(tab, 640, 160)
+  tab.pointer_down()
+  point_at(tab, 640, 600)
+  expect target(tab) is none
+  tab.press("space")
+  tab.pointer_up()
+  expect text_of(tab, "#pails") == "2 left" and reading(tab) == "0.00 s of 4.56 s"
+}
+
+// Route 4, five seconds after its first throw, with Stop time off and the second pail in hand.
+fn open_with_pail_in_hand() -> BrowserTab {
+  tab = open_route("Across the Pond")
+  throw_at(tab, 510, 120)
+  wind_to(tab, "5")
+  tab.click("Stop time")
+  point_at(tab, 640, 160)
+  tab.pointer_down()
+  tab
+}
+
+test "P puts down the pail that's in hand, and turns Stop time on" {
+  tab = open_with_pail_in_hand()
+  tab.press("p")
+  tab.pointer_up()
+  expect text_of(tab, "#pails") == "2 left" and is_stopped(tab)
+  wait(1s)
+  expect reading(tab) == "5.00 s of 16.29 s"
+}
+
+test "after an arrow key in a drag, Escape puts the pail down, and a second Escape starts time" {
+  tab = open_with_pail_in_hand()
+  for key in ["right", "escape"] { tab.press(key) }
+  tab.pointer_up()
+  expect text_of(tab, "#pails") == "2 left" and is_stopped(tab) and target(tab) == (646.0, 160.0)
+  tab.press("escape")
+  expect not is_stopped(tab)
+  wait(1s)
+  expect reading(tab) == "6.00 s of 16.29 s"
 }

@@ -1,5 +1,8 @@
 import test_tabs { BrowserTab, css, wait }
-import ./helpers { drops_drawn, ferry_x, numbers_in, open_game, text_of, throw_at }
+import ./helpers {
+  drops_drawn, ferry_x, numbers_in, open_game, open_route, reading, text_of, throw_at, wind_to,
+  wind_to_end,
+}
 
 with test_tabs
 
@@ -91,4 +94,28 @@ test "the bar is divided as the drops are" {
     expect tab.attribute(css(".bar .{place}"), "style")
       == "flex-grow: {text_of(tab, "li.{place} b")};"
   }
+}
+
+test "the rope runs out at 13 m, and jerks the ferry back" {
+  tab = open_route("Across the Pond")
+  throw_at(tab, 640, 160)
+  wind_to(tab, "3")
+  throw_at(tab, 640, 160)
+  wind_to(tab, "6.1")
+  expect text_of(tab, "#place") == "13.0 m east" and text_of(tab, "#turns") == "1.30 turns ↻"
+  wind_to(tab, "6.2")
+  expect text_of(tab, "#place") == "12.9 m east"
+  wind_to_end(tab)
+  expect reading(tab) == "18.08 s of 18.08 s" and text_of(tab, "#place") == "10.7 m east"
+  expect tab.count(css(".route .done")) == 0
+}
+
+test "a stop that's short is reported, and winding back before it takes the report away" {
+  tab = open_game()
+  advice = "Time stands still while you aim for Chapel Stairs."
+  throw_at(tab, 600, 160)
+  wind_to(tab, "6.2")
+  expect text_of(tab, "#commentary") == "Stopped 0.4 m short of Chapel Stairs. {advice}"
+  wind_to(tab, "6")
+  expect text_of(tab, "#commentary") == advice
 }

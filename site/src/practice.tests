@@ -187,3 +187,15 @@ test "the help explains practice" {
     expect tab.has_text(css("dialog"), words)
   }
 }
+
+test "choosing a route during Show me goes back to practice, and leaves Hurry on" {
+  tab = open_practice("Across the Pond")
+  for button in ["Hurry", "Show me", "Routes", "Second Thoughts"] { tab.click(button) }
+  wait(2s)
+  expect text_of(tab, "button[aria-pressed=true]") == "Hurry" and setting(tab) == (true, "6 left")
+  expect reading(tab) == "0.00 s of 0.00 s"
+  throw_at(tab, 530, 120)
+  wind_to_end(tab)
+  expect reading(tab) == "8.35 s of 8.35 s" and text_of(tab, "#stars") == "0 of 12"
+  expect text_of(tab, ".ending p") == "You threw 1 pail in practice, which earns nothing."
+}

@@ -1,6 +1,6 @@
 import test_tabs { BrowserTab, css, wait }
 import ./helpers {
-  ferry_x, instruments, marks, reading, is_stopped, numbers_in, open_game, open_route, point_at,
+  ferry_x, instruments, is_stopped, marks, numbers_in, open_game, open_route, point_at, reading,
   text_of, throw_at, wind_to, wind_to_end,
 }
 

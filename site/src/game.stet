@@ -3,7 +3,7 @@ import ./progress
 import ./ripples
 import ./rules/levels { levels }
 import ./rules/outlook { look_ahead }
-import ./rules/pail { Aim, pailful }
+import ./rules/pail { Aim }
 import ./rules/play { Play }
 import ./rules/space { ticks_a_second }
 import ./rules/tenths { tenth_after, tenth_before }
@@ -185,7 +185,7 @@ pub fn wind_to(target: Int) {
   if @moment == @end and target >= @end { return }
   jump_to(target)
   ripples.clear()
-  note_result(@play)
+  progress.note_result(@play)
   if @moment == @end { resume() } else { pause() }
 }
 
@@ -200,29 +200,11 @@ fn tick() {
   // Time stands still while the pail is held, or Stop time is on.
   proved require @grip is none and not @is_paused
 
-  (calls, held) = (@play.log.voyage.calls, @play.log.voyage.water.in_buckets())
-  pails = @play.log.voyage.pails_left
+  before = sound.Tally(@play.log.voyage)
   ripples.add_for(@play.log.voyage.water)
   @play.advance()
-  if @play.log.voyage.pails_left < pails { sound.play(:slosh) }
-  if @play.log.voyage.water.in_buckets() > held { sound.play(:plink(F64(held) / F64(pailful))) }
-  if @play.log.voyage.calls > calls { mark_call(@play) }
-}
-
-fn mark_call(sailed: Play) {
-  // The player's last call is always noted, except in practice.
-  claim sailed.is_watching
-    or sailed.is_practice
-    or not sailed.log.voyage.is_finished()
-    or progress.note_finish(sailed) called
-
-  sound.play(:bell(sailed.log.voyage.calls - 1))
-  if sailed.log.voyage.is_finished() { sound.play(:peal) }
-  note_result(sailed)
-}
-
-fn note_result(sailed: Play) {
-  if sailed.log.voyage.is_finished() and sailed.counts() { progress.note_finish(sailed) }
+  sound.play_tick(before, @play.log.voyage)
+  if @play.log.voyage.calls > before.calls { progress.note_result(@play) }
 }
 
 // A button that's let go in another window is never reported.

@@ -1,6 +1,7 @@
 import icons { Icon }
 import ./chart { Chart }
 import ./controls { Controls }
+import ./double_press
 import ./game
 import ./help { Help }
 import ./keys
@@ -43,7 +44,7 @@ view Page() {
     class="dark"
     style.min-height="max(100dvh, {scrolling.depth_shown}px)"
     on.keydown={keys.press(event)}
-    on.pointerdown={stage.note_press(event)}
+    on.pointerdown={double_press.note(event)}
   >
     <Masthead/>
     <section class="play" aria-label="Game">
@@ -72,8 +73,8 @@ view Page() {
         <Instruments voyage={game.voyage}/>
       </section>
     </aside>
-    if game.sheet == :timetable { <Timetable on.close={game.close_sheet()}/> }
-    if game.sheet == :help { <Help on.close={game.close_sheet()}/> }
+    if game.sheet == :timetable { <Timetable/> }
+    if game.sheet == :help { <Help/> }
   </main>
 }
 

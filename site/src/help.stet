@@ -1,23 +1,10 @@
 // How to play.
-import icons { Icon }
-import widgets/dialog { Dialog }
 import widgets/shortcuts
+import ./dialogs { Frame }
 import ./keys
-import ./stage
 
-pub view Help(on.close) {
-  <Dialog
-    class="help"
-    aria-label="How to play"
-    on.close={on.close()}
-    on.pointerdown={stage.note_press(event)}
-  >
-    <header>
-      <h2>"How to play"</h2>
-      <button class="ghost icon" aria-label="Close" on.click={on.close()}>
-        <Icon name={icons.x}/>
-      </button>
-    </header>
+pub view Help() {
+  <Frame class="help" heading="How to play">
     <div class="columns">
       <section>
         <p>
@@ -61,5 +48,5 @@ pub view Help(on.close) {
         <shortcuts.Sheet commands={keys.commands}/>
       </section>
     </div>
-  </Dialog>
+  </Frame>
 }

@@ -1,4 +1,5 @@
 // The picture as something to play on: it turns presses and drags into aims and throws.
+import ./double_press
 import ./ending { Ending }
 import ./game { Grip }
 import ./ripples
@@ -12,23 +13,6 @@ import ./words
 // pail.
 const shoreline = 500
 
-// Two presses that are this close are a double click, or a double tap.
-const double_press_ms = 500.0
-const double_press_pixels = 24.0
-
-var press_elsewhere: PointerEvent? = none
-
-// The page calls this for each press that isn't on the picture. A dialog has to call it too, since
-// it keeps its presses from the page.
-pub fn note_press(event: PointerEvent) { @press_elsewhere = event }
-
-// A card or a dialog goes with the first half of a double click, and the second lands in the sky.
-fn has_fallen_through(event: PointerEvent) -> Bool {
-  first = @press_elsewhere else return false
-  distance = (event.client_x - first.client_x).hypot(event.client_y - first.client_y)
-  event.time_stamp - first.time_stamp < double_press_ms and distance < double_press_pixels
-}
-
 // The aim that the pointer stands for, or none if it's over the pond or off the picture.
 fn aim_under(event: PointerEvent) -> Aim? {
   scale = F64(scene_width) / event.width
@@ -41,9 +25,9 @@ fn place_of(event: PointerEvent) -> (F64, F64) { (event.client_x, event.client_y
 fn is_holding_pail(event: PointerEvent) -> Bool { game.grip?.pointer == event.id }
 
 fn press(event: PointerEvent) {
-  // This keeps it from `note_press`.
+  // This keeps it from `double_press.note`, since a double click in the sky throws twice.
   event.stop_propagation()
-  if event.button != 0 or game.grip is not none or has_fallen_through(event) { return }
+  if event.button != 0 or game.grip is not none or double_press.is_second_half(event) { return }
   game.point_at(aim_under(event) else return)
   game.raise_pail(Grip { pointer: event.id, place: place_of(event) })
 }

@@ -1,25 +1,13 @@
 // The dialog for choosing a route.
 import icons { Icon }
-import widgets/dialog { Dialog }
+import ./dialogs { Frame }
 import ./game
 import ./progress
 import ./rules/ferry { Landing }
 import ./rules/levels { Level, levels }
-import ./stage
 
-pub view Timetable(on.close) {
-  <Dialog
-    class="timetable"
-    aria-label="Timetable"
-    on.close={on.close()}
-    on.pointerdown={stage.note_press(event)}
-  >
-    <header>
-      <h2>"Timetable"</h2>
-      <button class="ghost icon" aria-label="Close" on.click={on.close()}>
-        <Icon name={icons.x}/>
-      </button>
-    </header>
+pub view Timetable() {
+  <Frame class="timetable" heading="Timetable">
     <p>"Sail them in any order. Match the miller's count of pails to earn a star."</p>
     <div class="routes">
       for number, level in levels key number {
@@ -31,7 +19,7 @@ pub view Timetable(on.close) {
           autofocus={number == game.level_number}
           on.click={
             game.start(number)
-            on.close()
+            game.close_sheet()
           }
         >
           <Sketch route={level.route}/>
@@ -40,7 +28,7 @@ pub view Timetable(on.close) {
         </button>
       }
     </div>
-  </Dialog>
+  </Frame>
 }
 
 view Result(level: Level) {

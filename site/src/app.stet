@@ -1,6 +1,7 @@
 import icons { Icon }
 import ./chart { Chart }
 import ./controls { Controls }
+import ./dialogs
 import ./double_press
 import ./game
 import ./help { Help }
@@ -18,6 +19,7 @@ import ./speaker { Speaker, WebSpeaker }
 import ./stage { Stage }
 import ./timetable { Timetable }
 import ./winder { Winder }
+import ./winding
 import ./words
 
 with Speaker = WebSpeaker {}
@@ -33,7 +35,7 @@ claim never uses Storage.set except [progress.note_finish, sound.toggle]
 
 // Time moves only in `tick` and `jump_to`, which can't be called while the pail is held. The rest
 // run a copy.
-claim never uses Voyage.advance except [game.tick, game.jump_to, look_ahead, Leg.new, Play.new]
+claim never uses Voyage.advance except [game.tick, winding.jump_to, look_ahead, Leg.new, Play.new]
 
 // The player throws only by letting go or by a key, so no pointer gets round the claim on
 // `release`.
@@ -73,8 +75,8 @@ view Page() {
         <Instruments voyage={game.voyage}/>
       </section>
     </aside>
-    if game.sheet == :timetable { <Timetable/> }
-    if game.sheet == :help { <Help/> }
+    if dialogs.shown == :timetable { <Timetable/> }
+    if dialogs.shown == :help { <Help/> }
   </main>
 }
 
@@ -86,10 +88,10 @@ view Masthead() {
       <Icon name={icons.star} role="img" aria-label="Stars"/>
       "{progress.best.stars()} of {levels.size}"
     </span>
-    <button class="ghost" aria-label="Routes" on.click={game.open(:timetable)}>
+    <button class="ghost" aria-label="Routes" on.click={dialogs.open(:timetable)}>
       <Icon name={icons.map}/><span class="wide-only">"Routes"</span>
     </button>
-    <button class="ghost" aria-label="How to play" on.click={game.open(:help)}>
+    <button class="ghost" aria-label="How to play" on.click={dialogs.open(:help)}>
       <Icon name={icons.circle_question_mark}/><span class="wide-only">"How to play"</span>
     </button>
     <button

@@ -6,7 +6,6 @@ import ./rules/outlook { look_ahead }
 import ./rules/pail { Aim }
 import ./rules/play { Play }
 import ./rules/space { ticks_a_second }
-import ./rules/tenths { tenth_after, tenth_before }
 import ./sound
 
 const hurried_rate = 3.0
@@ -16,12 +15,7 @@ const millers_pause = 1500ms
 // dragged to where letting go won't throw.
 pub data Grip { pointer: Int, place: (F64, F64), is_astray: Bool = false }
 
-pub type Sheet = timetable | help
-
-// Winding goes to the previous or the next tenth of a second, or else just one tick.
-pub type Step = earlier | later | tick_earlier | tick_later
-
-var play = Play(progress.best.first_unfinished())
+pub var play = Play(progress.best.first_unfinished())
 pub var aim = Aim { x: 540, y: 130 }
 pub var is_hurrying = false
 
@@ -35,9 +29,6 @@ pub var grip: Grip? = none
 
 // An aim to mark in the picture, to help with the next throw.
 pub var earlier_aim: Aim? = none
-
-// The dialog that's open.
-pub var sheet: Sheet? = none
 
 pub live level_number = @play.level_number
 pub live is_watching = @play.is_watching
@@ -57,7 +48,6 @@ pub live all_calls = @play.end().calls
 pub live end = @play.end().voyage.tick
 pub live moment = @play.moment()
 pub live has_throws = not @play.legs.is_empty()
-pub live can_wind = @has_throws and @grip is none and @sheet is none
 
 // Whether the arc is shown, which is whenever it stays true for long enough to read.
 live is_aiming = @can_throw and match @grip {
@@ -96,15 +86,6 @@ pub fn start_next() {
   if @has_next_level { start(@level_number + 1) }
 }
 
-// A voyage waits while a dialog covers it. Once it's finished, the wheel is left to run down.
-pub fn open(chosen: Sheet) {
-  lower_pail()
-  pause()
-  @sheet = chosen
-}
-
-pub fn close_sheet() { @sheet = none }
-
 pub fn point_at(target: Aim) { @aim = target }
 
 pub fn nudge(x: Int, y: Int) {
@@ -126,7 +107,7 @@ pub fn pause() {
   @is_paused = true
 }
 
-fn resume() {
+pub fn resume() {
   lower_pail()
   @is_paused = false
 }
@@ -163,38 +144,7 @@ pub fn take_back() {
   pause()
 }
 
-pub fn wind(step: Step) {
-  wind_to(match step {
-    :earlier => tenth_before(@moment)
-    :later => tenth_after(@moment)
-    :tick_earlier => @moment - 1
-    :tick_later => @moment + 1
-  })
-}
-
-pub fn wind_to(target: Int) {
-  // Winding makes no sound, and doesn't throw, take back or start again.
-  claim never uses sound.play
-  claim never uses Play.throw
-  claim never uses Play.take_back
-  claim never uses start
-
-  if not @can_wind { return }
-
-  // A finished wheel that's running down is at the end already, and is left to run.
-  if @moment == @end and target >= @end { return }
-  jump_to(target)
-  ripples.clear()
-  progress.note_result(@play)
-  if @moment == @end { resume() } else { pause() }
-}
-
-fn jump_to(target: Int) {
-  // Nothing is wound while the pail is held, or behind a dialog.
-  proved require @grip is none and @sheet is none
-
-  @play.wind_to(target)
-}
+pub fn wind_to(target: Int) { @play.wind_to(target) }
 
 fn tick() {
   // Time stands still while the pail is held, or Stop time is on.

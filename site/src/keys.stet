@@ -1,7 +1,8 @@
 // Playing by keyboard. One list feeds both the keys and the help that describes them.
 import widgets/shortcuts { Command, Listener }
-import ./game { Step }
+import ./game
 import ./scrolling { focus_in_place }
+import ./winding { Step }
 
 pub type Order =
   | nudge(x: Int, y: Int)
@@ -52,7 +53,7 @@ pub fn press(event: KeyEvent) {
       // With the focus on the picture, Space throws, and doesn't press whichever button had it.
       focus_in_place("stage")
     }
-    :wind(way) => game.wind(way)
+    :wind(way) => winding.wind(way)
     :stop_time => game.toggle_pause()
     :hurry => game.toggle_hurry()
     :take_back => game.take_back()

@@ -19,7 +19,7 @@ pub view Timetable() {
           autofocus={number == game.level_number}
           on.click={
             game.start(number)
-            game.close_sheet()
+            dialogs.close()
           }
         >
           <Sketch route={level.route}/>

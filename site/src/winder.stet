@@ -1,9 +1,10 @@
 // The slider that winds time back and forth, and the buttons beside it.
 import icons { Icon }
-import ./game { Step }
+import ./game
 import ./rules/space { ticks_a_second }
 import ./rules/tenths { nearest_stop }
 import ./scrolling { focus_in_place }
+import ./winding { Step }
 import ./words
 
 const delay_before_repeats = 400ms
@@ -13,13 +14,13 @@ fn seconds(tick: Int) -> F64 { (F64(tick) / F64(ticks_a_second)).round_to(3) }
 
 fn drag_to(time: F64) {
   tick = (time * F64(ticks_a_second)).round().to_int_clamped(0, game.end)
-  game.wind_to(nearest_stop(tick, game.end))
+  winding.wind_to(nearest_stop(tick, game.end))
 }
 
 // Taking hold of the slider stops time, or the thumb would run out from under the pointer.
 fn grab(event: PointerEvent) {
-  if event.button != 0 or not game.can_wind { return }
-  game.wind_to(game.moment)
+  if event.button != 0 or not winding.can_wind { return }
+  winding.wind_to(game.moment)
 
   // A finger doesn't bring the focus by itself.
   focus_in_place("time")
@@ -29,8 +30,8 @@ fn grab(event: PointerEvent) {
 fn wind_by_key(event: KeyEvent) {
   if event.ctrl or event.alt or event.meta { return }
   match event.key {
-    "ArrowLeft" | "ArrowDown" => game.wind(if event.shift { :tick_earlier } else { :earlier })
-    "ArrowRight" | "ArrowUp" => game.wind(if event.shift { :tick_later } else { :later })
+    "ArrowLeft" | "ArrowDown" => winding.wind(if event.shift { :tick_earlier } else { :earlier })
+    "ArrowRight" | "ArrowUp" => winding.wind(if event.shift { :tick_later } else { :later })
     else => return
   }
 
@@ -77,9 +78,9 @@ view StepButton(label: Str, step: Step, children: view()) {
 
     @has_repeated = false
     await sleep(delay_before_repeats)
-    while game.can_wind {
+    while winding.can_wind {
       @has_repeated = true
-      game.wind(step)
+      winding.wind(step)
       await sleep(time_between_repeats)
     }
   }
@@ -99,9 +100,9 @@ view StepButton(label: Str, step: Step, children: view()) {
     on.pointerdown={if event.button == 0 { repeat() }}
     on.pointerup={repeat.stop()}
     on.pointerleave={repeat.stop()}
-    on.keydown.enter={if event.repeat { game.wind(step) }}
+    on.keydown.enter={if event.repeat { winding.wind(step) }}
     // A hold ends with a click too. One that comes from a key has a count of 0.
-    on.click={if not @has_repeated or event.click_count == 0 { game.wind(step) }}
+    on.click={if not @has_repeated or event.click_count == 0 { winding.wind(step) }}
   >
     children()
   </button>

@@ -53,7 +53,7 @@ view Page() {
       <Stage/>
       <Winder/>
       <p id="commentary" role="status">
-        {words.commentary(game.log, game.is_holding, game.is_watching)}
+        {words.commentary(game.log, game.stands_still, game.is_watching)}
       </p>
       <Controls/>
     </section>

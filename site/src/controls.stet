@@ -5,9 +5,9 @@ import ./game
 pub view Controls() {
   <div class="controls">
     <button
-      disabled={not game.can_pause}
-      aria-pressed={game.is_paused}
-      on.click={game.toggle_pause()}
+      disabled={not game.can_stop}
+      aria-pressed={game.is_stopped}
+      on.click={game.toggle_stop()}
     >
       <Icon name={icons.pause}/>"Stop time"
     </button>

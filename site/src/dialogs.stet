@@ -3,6 +3,7 @@ import icons { Icon }
 import widgets/dialog { Dialog }
 import ./double_press
 import ./game
+import ./hand
 
 pub type Topic = timetable | help
 
@@ -10,8 +11,8 @@ pub var shown: Topic? = none
 
 // A voyage waits while a dialog covers it. Once it's finished, the wheel is left to run down.
 pub fn open(topic: Topic) {
-  game.lower_pail()
-  game.pause()
+  hand.put_down()
+  game.stop()
   @shown = topic
 }
 

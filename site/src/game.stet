@@ -1,4 +1,5 @@
 // The game that's being played, and the clock that runs it.
+import ./hand
 import ./progress
 import ./ripples
 import ./rules/levels { levels }
@@ -11,10 +12,6 @@ import ./sound
 const hurried_rate = 3.0
 const millers_pause = 1500ms
 
-// The pointer that's holding the pail, and its place in the window. It's astray if it has been
-// dragged to where letting go won't throw.
-pub data Grip { pointer: Int, place: (F64, F64), is_astray: Bool = false }
-
 pub var play = Play(progress.best.first_unfinished())
 pub var aim = Aim { x: 540, y: 130 }
 pub var is_hurrying = false
@@ -23,9 +20,8 @@ pub var is_hurrying = false
 pub var is_practicing = false
 tested claim @play.is_practice == (@is_practicing and not @play.is_watching)
 
-// Either of these makes time stand still, so there's no rush to aim at a moving wheel.
-pub var is_paused = false
-pub var grip: Grip? = none
+// The Stop time button.
+pub var is_stopped = false
 
 // An aim to mark in the picture, to help with the next throw.
 pub var earlier_aim: Aim? = none
@@ -35,12 +31,14 @@ pub live is_watching = @play.is_watching
 pub live log = @play.log
 pub live level = levels[@level_number]
 pub live voyage = @play.log.voyage
-pub live is_holding = @is_paused or @grip is not none
 pub live can_throw = @play.can_throw()
 pub live can_take_back = @play.can_take_back()
 pub live can_start_over = @voyage.pails_thrown() > 0 or @is_watching
 pub live has_next_level = @level_number + 1 < levels.size
-pub live can_pause = @voyage.stage() == :under_way or @millers_aim is not none
+pub live can_stop = @voyage.stage() == :under_way or @millers_aim is not none
+
+// Time also stands still while the pail is held, so there's no rush to aim at a moving wheel.
+pub live stands_still = @is_stopped or hand.is_holding_pail
 
 // The whole voyage, with what's still ahead, and how far along it the picture is.
 pub live tosses = @play.tosses()
@@ -50,9 +48,10 @@ pub live moment = @play.moment()
 pub live has_throws = not @play.legs.is_empty()
 
 // Whether the arc is shown, which is whenever it stays true for long enough to read.
-live is_aiming = @can_throw and match @grip {
-  some(grip) => not grip.is_astray
-  none => @is_paused or @voyage.is_still()
+live is_aiming = @can_throw and match hand.pail {
+  :held => true
+  :astray => false
+  :down => @is_stopped or @voyage.is_still()
 }
 
 live millers_aim = @play.millers_aim()
@@ -60,7 +59,7 @@ pub live shown_aim: Aim? = if @is_aiming { @aim } else { @millers_aim }
 pub live outlook = @shown_aim.map(target => look_ahead(@voyage, target))
 
 // The clock also stops when nothing is moving, so a page that's left open does no work.
-live is_running = not @is_holding and not @play.log.voyage.is_still() and @millers_aim is none
+live is_running = not @stands_still and not @play.log.voyage.is_still() and @millers_aim is none
 
 pub fn start(number: Int, is_watching: Bool = false) {
   @play = Play(number, is_watching: is_watching, is_practice: @is_practicing and not is_watching)
@@ -90,35 +89,31 @@ pub fn point_at(target: Aim) { @aim = target }
 
 pub fn nudge(x: Int, y: Int) {
   @aim = Aim.toward(@aim.x + x, @aim.y + y)
-
-  // Unlike `pause`, this leaves the pail in hand, so letting go still throws it.
-  if @can_pause { @is_paused = true }
+  stop()
 }
 
-pub fn raise_pail(held: Grip) {
-  if @can_throw { @grip = held }
-}
-
-pub fn lower_pail() { @grip = none }
-
-pub fn pause() {
-  if not @can_pause { return }
-  lower_pail()
-  @is_paused = true
+// This leaves a pail that's in hand there, so letting go still throws it.
+pub fn stop() {
+  if @can_stop { @is_stopped = true }
 }
 
 pub fn resume() {
-  lower_pail()
-  @is_paused = false
+  hand.put_down()
+  @is_stopped = false
 }
 
-pub fn toggle_pause() {
-  if @is_paused { resume() } else { pause() }
+pub fn toggle_stop() {
+  if @is_stopped {
+    resume()
+  } else if @can_stop {
+    hand.put_down()
+    stop()
+  }
 }
 
-// Ends a drag, or else the pause that aiming by keyboard begins.
+// Ends a drag, or else starts time again, since aiming by keyboard stops it.
 pub fn stop_aiming() {
-  if @grip is none { resume() } else { lower_pail() }
+  if hand.is_holding_pail { hand.put_down() } else { resume() }
 }
 
 pub fn toggle_hurry() { @is_hurrying = not @is_hurrying }
@@ -141,14 +136,14 @@ pub fn take_back() {
   @aim = @play.take_back() else return
   @earlier_aim = @aim
   resume()
-  pause()
+  stop()
 }
 
 pub fn wind_to(target: Int) { @play.wind_to(target) }
 
 fn tick() {
   // Time stands still while the pail is held, or Stop time is on.
-  proved require @grip is none and not @is_paused
+  proved require not hand.is_holding_pail and not @is_stopped
 
   before = sound.Tally(@play.log.voyage)
   ripples.add_for(@play.log.voyage.water)
@@ -157,16 +152,8 @@ fn tick() {
   if @play.log.voyage.calls > before.calls { progress.note_result(@play) }
 }
 
-// A button that's let go in another window is never reported.
-task let_go_on_leaving {
-  loop {
-    await Window.wait_for(["blur"])
-    lower_pail()
-  }
-}
-
 task millers_throw {
-  run while @millers_aim is not none and not @is_holding
+  run while @millers_aim is not none and not @stands_still
 
   await sleep(millers_pause)
   if @play.throw_for_miller() { follow_through() }

@@ -54,7 +54,7 @@ pub fn press(event: KeyEvent) {
       focus_in_place("stage")
     }
     :wind(way) => winding.wind(way)
-    :stop_time => game.toggle_pause()
+    :stop_time => game.toggle_stop()
     :hurry => game.toggle_hurry()
     :take_back => game.take_back()
     :start_over => game.start_over()

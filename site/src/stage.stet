@@ -1,7 +1,8 @@
 // The picture as something to play on: it turns presses and drags into aims and throws.
 import ./double_press
 import ./ending { Ending }
-import ./game { Grip }
+import ./game
+import ./hand
 import ./ripples
 import ./rules/pail { Aim }
 import ./rules/play { Play }
@@ -13,6 +14,12 @@ import ./words
 // pail.
 const shoreline = 500
 
+// A pointer, and its place in the window.
+data Grip { pointer: Int, place: (F64, F64) }
+
+// While the pail is held, this is what's holding it.
+var grip: Grip? = none
+
 // The aim that the pointer stands for, or none if it's over the pond or off the picture.
 fn aim_under(event: PointerEvent) -> Aim? {
   scale = F64(scene_width) / event.width
@@ -20,25 +27,29 @@ fn aim_under(event: PointerEvent) -> Aim? {
   if 0 <= x <= scene_width and 0 <= y <= shoreline { Aim.toward(x, y) } else { none }
 }
 
-fn place_of(event: PointerEvent) -> (F64, F64) { (event.client_x, event.client_y) }
+fn grip_of(event: PointerEvent) -> Grip {
+  Grip { pointer: event.id, place: (event.client_x, event.client_y) }
+}
 
-fn is_holding_pail(event: PointerEvent) -> Bool { game.grip?.pointer == event.id }
+fn has_the_pail(event: PointerEvent) -> Bool { hand.is_holding_pail and @grip?.pointer == event.id }
 
 fn press(event: PointerEvent) {
   // This keeps it from `double_press.note`, since a double click in the sky throws twice.
   event.stop_propagation()
-  if event.button != 0 or game.grip is not none or double_press.is_second_half(event) { return }
+  if event.button != 0 or hand.is_holding_pail or double_press.is_second_half(event) { return }
   game.point_at(aim_under(event) else return)
-  game.raise_pail(Grip { pointer: event.id, place: place_of(event) })
+  hand.pick_up()
+  @grip = grip_of(event)
 }
 
 fn move(event: PointerEvent) {
   target = aim_under(event)
-  if is_holding_pail(event) {
+  if has_the_pail(event) {
     // A drag also hears of the picture moving under it, as it can when the window changes.
-    if game.grip?.place == place_of(event) { return }
-    game.raise_pail(Grip { pointer: event.id, place: place_of(event), is_astray: target is none })
-  } else if game.grip is not none {
+    if @grip == grip_of(event) { return }
+    @grip = grip_of(event)
+    hand.carry(target is none)
+  } else if hand.is_holding_pail {
     return
   }
 
@@ -51,9 +62,9 @@ fn release(event: PointerEvent) {
     if is_thrown { old game.shown_aim == aim }
   }
 
-  if not is_holding_pail(event) { return }
+  if not has_the_pail(event) { return }
   has_target = game.shown_aim is not none
-  game.lower_pail()
+  hand.put_down()
   if has_target { game.throw() }
 }
 
@@ -82,7 +93,7 @@ pub view Stage() {
       on.pointerdown={press(event)}
       on.pointermove={move(event)}
       on.pointerup={release(event)}
-      on.pointercancel={if is_holding_pail(event) { game.lower_pail() }}
+      on.pointercancel={if has_the_pail(event) { hand.put_down() }}
     >
       <Scene
         voyage={game.voyage}

@@ -1,6 +1,7 @@
 // Winding time back and forth, whether by the slider, its buttons or the keys.
 import ./dialogs
 import ./game
+import ./hand
 import ./progress
 import ./ripples
 import ./rules/play { Play }
@@ -10,7 +11,7 @@ import ./sound
 // Winding goes to the previous or the next tenth of a second, or else just one tick.
 pub type Step = earlier | later | tick_earlier | tick_later
 
-pub live can_wind = game.has_throws and game.grip is none and dialogs.shown is none
+pub live can_wind = game.has_throws and not hand.is_holding_pail and dialogs.shown is none
 
 pub fn wind(step: Step) {
   wind_to(match step {
@@ -35,12 +36,12 @@ pub fn wind_to(tick: Int) {
   jump_to(tick)
   ripples.clear()
   progress.note_result(game.play)
-  if game.moment == game.end { game.resume() } else { game.pause() }
+  if game.moment == game.end { game.resume() } else { game.stop() }
 }
 
 fn jump_to(tick: Int) {
   // Nothing is wound while the pail is held, or behind a dialog.
-  proved require game.grip is none and dialogs.shown is none
+  proved require not hand.is_holding_pail and dialogs.shown is none
 
   game.wind_to(tick)
 }

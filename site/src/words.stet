@@ -38,27 +38,28 @@ fn report(news: News) -> Text {
   }
 }
 
-fn advice(voyage: Voyage, is_holding: Bool, is_watching: Bool) -> Text {
+fn advice(voyage: Voyage, time_stands_still: Bool, is_watching: Bool) -> Text {
   next = voyage.next_landing() else return "That's the whole route."
   must_wait = voyage.pails_left > 0 and not voyage.water.can_fill_pail()
   match voyage.stage() {
-    _ if is_watching and is_holding => "Time stands still, and the miller is waiting."
+    _ if is_watching and time_stands_still => "Time stands still, and the miller is waiting."
     _ if is_watching => "The miller is making for {next.title}."
     :waiting if voyage.pails_thrown() == 0 =>
       "Drag over the wheel until the dotted line turns in the lit lane, then let go."
     :waiting => "The wheel is at rest. Throw again for {next.title}."
     :stranded => "The pails are gone, and the wheel has stopped."
-    _ if is_holding and voyage.pails_left == 0 => "Time stands still."
-    _ if is_holding and must_wait => "Time stands still, and the pond is too low to fill a pail."
+    _ if time_stands_still and voyage.pails_left == 0 => "Time stands still."
+    _ if time_stands_still and must_wait =>
+      "Time stands still, and the pond is too low to fill a pail."
     _ if must_wait => "The pond is too low to fill a pail. Wait for water to fall back."
-    _ if is_holding => "Time stands still while you aim for {next.title}."
+    _ if time_stands_still => "Time stands still while you aim for {next.title}."
     _ if voyage.pails_left > 0 => "Next is {next.title}. Press and hold to stop time and aim."
     _ => "Next is {next.title}. It's up to the wheel now."
   }
 }
 
-pub fn commentary(log: Logbook, is_holding: Bool, is_watching: Bool) -> Text {
-  "{report(log.news)} {advice(log.voyage, is_holding, is_watching)}".trim()
+pub fn commentary(log: Logbook, time_stands_still: Bool, is_watching: Bool) -> Text {
+  "{report(log.news)} {advice(log.voyage, time_stands_still, is_watching)}".trim()
 }
 
 pub fn promise(outcome: Outcome) -> Text {

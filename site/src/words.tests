@@ -37,13 +37,14 @@ test "the advice offers a throw only while there's a pail to throw" {
 }
 
 test "the advice says that time stands still just when it does, whoever is sailing" {
-  (pails, is_holding, is_watching) = (each(0..=3), each(false, true), each(false, true))
+  (pails, time_stands_still, is_watching) = (each(0..=3), each(false, true), each(false, true))
   var voyage = Voyage([:inn], :slow)
   for _ in 0..pails { _ = voyage.throw(Aim { x: 300, y: 480 }) }
 
   // Before the player's first throw, there's nothing to stop.
-  is_stopped = is_holding and (pails > 0 or is_watching)
-  expect advice(voyage, is_holding, is_watching).starts_with("Time stands still") == is_stopped
+  is_stopped = time_stands_still and (pails > 0 or is_watching)
+  expect advice(voyage, time_stands_still, is_watching).starts_with("Time stands still")
+    == is_stopped
 }
 
 test "a low pond isn't mentioned once there's no pail to fill" {

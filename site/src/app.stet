@@ -1,5 +1,6 @@
 import icons { Icon }
 import ./chart { Chart }
+import ./clock
 import ./controls { Controls }
 import ./dialogs
 import ./double_press
@@ -35,7 +36,7 @@ claim never uses Storage.set except [progress.note_finish, sound.toggle]
 
 // Time moves only in `tick` and `jump_to`, which can't be called while the pail is held. The rest
 // run a copy.
-claim never uses Voyage.advance except [game.tick, winding.jump_to, look_ahead, Leg.new, Play.new]
+claim never uses Voyage.advance except [clock.tick, winding.jump_to, look_ahead, Leg.new, Play.new]
 
 // The player throws only by letting go or by a key, so no pointer gets round the claim on
 // `release`.
@@ -53,7 +54,7 @@ view Page() {
       <Stage/>
       <Winder/>
       <p id="commentary" role="status">
-        {words.commentary(game.log, game.stands_still, game.is_watching)}
+        {words.commentary(game.log, clock.stands_still, game.is_watching)}
       </p>
       <Controls/>
     </section>

@@ -1,28 +1,30 @@
 // The buttons and the switch under the picture.
 import icons { Icon }
+import ./clock
 import ./game
+import ./moves
 
 pub view Controls() {
   <div class="controls">
     <button
-      disabled={not game.can_stop}
-      aria-pressed={game.is_stopped}
-      on.click={game.toggle_stop()}
+      disabled={not clock.can_stop}
+      aria-pressed={clock.is_stopped}
+      on.click={clock.toggle_stop()}
     >
       <Icon name={icons.pause}/>"Stop time"
     </button>
-    <button aria-pressed={game.is_hurrying} on.click={game.toggle_hurry()}>
+    <button aria-pressed={clock.is_hurrying} on.click={clock.toggle_hurry()}>
       <Icon name={icons.fast_forward}/>"Hurry"
     </button>
-    <button disabled={not game.can_take_back} on.click={game.take_back()}>
+    <button disabled={not game.can_take_back} on.click={moves.take_back()}>
       <Icon name={icons.undo_2}/>"Take back"
     </button>
-    <button disabled={not game.can_start_over} on.click={game.start_over()}>
+    <button disabled={not game.can_start_over} on.click={moves.start_over()}>
       <Icon name={icons.skip_back}/>"Start over"
     </button>
     <button
       aria-pressed={game.is_watching}
-      on.click={if game.is_watching { game.start_over() } else { game.watch_miller() }}
+      on.click={if game.is_watching { moves.start_over() } else { moves.watch_miller() }}
     >
       <Icon name={icons.eye}/>"Show me"
     </button>
@@ -30,8 +32,8 @@ pub view Controls() {
       <input
         type="checkbox"
         role="switch"
-        checked={game.is_practicing}
-        on.change={game.toggle_practice()}
+        checked={moves.is_practicing}
+        on.change={moves.toggle_practice()}
       />
       "Practice"
     </label>

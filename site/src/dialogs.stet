@@ -1,8 +1,8 @@
 // Which dialog is open, and the frame that each is drawn in.
 import icons { Icon }
 import widgets/dialog { Dialog }
+import ./clock
 import ./double_press
-import ./game
 import ./hand
 
 pub type Topic = timetable | help
@@ -12,7 +12,7 @@ pub var shown: Topic? = none
 // A voyage waits while a dialog covers it. Once it's finished, the wheel is left to run down.
 pub fn open(topic: Topic) {
   hand.put_down()
-  game.stop()
+  clock.stop()
   @shown = topic
 }
 

@@ -2,6 +2,7 @@
 // since that runs on.
 import icons { Icon }
 import ./game
+import ./moves
 import ./rules/record { award_for }
 import ./scrolling { focus_in_place }
 import ./winder
@@ -18,7 +19,7 @@ pub view Ending() {
 
 view Finished() {
   (pails, par) = (game.voyage.pails_thrown(), game.level.par())
-  is_starred = not game.is_practicing and award_for(game.level, pails) == :starred
+  is_starred = not moves.is_practicing and award_for(game.level, pails) == :starred
 
   <section class="ending" aria-label="Result">
     <Icon
@@ -28,14 +29,14 @@ view Finished() {
     />
     <h2>"Every call made"</h2>
     <p>
-      {if game.is_practicing { words.practice_verdict(pails) } else { words.verdict(pails, par) }}
+      {if moves.is_practicing { words.practice_verdict(pails) } else { words.verdict(pails, par) }}
     </p>
     if not game.has_next_level { <p>"That was the last route, and the ferry can rest."</p> }
     <div class="buttons">
       if game.has_next_level {
-        <MainButton on.click={game.start_next()}>"Next route"</MainButton>
+        <MainButton on.click={moves.start_next()}>"Next route"</MainButton>
       }
-      <button on.click={game.start_over()}>"Play again"</button>
+      <button on.click={moves.start_over()}>"Play again"</button>
     </div>
   </section>
 }
@@ -46,7 +47,7 @@ view Demonstrated() {
     <h2>"That's the miller's way"</h2>
     <p>"There are others. A cross will mark where the first pail was aimed."</p>
     <div class="buttons">
-      <MainButton on.click={game.start_over()}>"My turn"</MainButton>
+      <MainButton on.click={moves.start_over()}>"My turn"</MainButton>
     </div>
   </section>
 }
@@ -59,8 +60,8 @@ view Stranded() {
       "The ferry made {game.voyage.calls} of {game.voyage.route.size.with_noun("call", "calls")}."
     </p>
     <div class="buttons">
-      <MainButton on.click={game.take_back()}>"Rethrow the last pail"</MainButton>
-      <button on.click={game.start_over()}>"Try again"</button>
+      <MainButton on.click={moves.take_back()}>"Rethrow the last pail"</MainButton>
+      <button on.click={moves.start_over()}>"Try again"</button>
     </div>
   </section>
 }

@@ -12,7 +12,7 @@ pub fn pick_up() {
 }
 
 pub fn carry(is_astray: Bool) {
-  proved require @is_holding_pail
+  proved require @pail != :down
 
   @pail = if is_astray { :astray } else { :held }
 }

@@ -1,6 +1,9 @@
 // Playing by keyboard. One list feeds both the keys and the help that describes them.
 import widgets/shortcuts { Command, Listener }
+import ./aiming
+import ./clock
 import ./game
+import ./moves
 import ./scrolling { focus_in_place }
 import ./winding { Step }
 
@@ -48,16 +51,16 @@ pub fn press(event: KeyEvent) {
   match order {
     :nudge(x, y) => {
       if not game.can_throw { return }
-      game.nudge(x, y)
+      aiming.nudge(x, y)
 
       // With the focus on the picture, Space throws, and doesn't press whichever button had it.
       focus_in_place("stage")
     }
     :wind(way) => winding.wind(way)
-    :stop_time => game.toggle_stop()
-    :hurry => game.toggle_hurry()
-    :take_back => game.take_back()
-    :start_over => game.start_over()
-    :put_down => game.stop_aiming()
+    :stop_time => clock.toggle_stop()
+    :hurry => clock.toggle_hurry()
+    :take_back => moves.take_back()
+    :start_over => moves.start_over()
+    :put_down => aiming.cancel()
   }
 }

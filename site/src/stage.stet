@@ -1,8 +1,10 @@
 // The picture as something to play on: it turns presses and drags into aims and throws.
+import ./aiming
 import ./double_press
 import ./ending { Ending }
 import ./game
 import ./hand
+import ./moves
 import ./ripples
 import ./rules/pail { Aim }
 import ./rules/play { Play }
@@ -37,7 +39,7 @@ fn press(event: PointerEvent) {
   // This keeps it from `double_press.note`, since a double click in the sky throws twice.
   event.stop_propagation()
   if event.button != 0 or hand.is_holding_pail or double_press.is_second_half(event) { return }
-  game.point_at(aim_under(event) else return)
+  aiming.aim_at(aim_under(event) else return)
   hand.pick_up()
   @grip = grip_of(event)
 }
@@ -53,26 +55,26 @@ fn move(event: PointerEvent) {
     return
   }
 
-  game.point_at(target else return)
+  aiming.aim_at(target else return)
 }
 
 fn release(event: PointerEvent) {
   // Letting go throws at the target that's shown, and throws nothing if none is.
   claim every Play.throw(_, aim) returned is_thrown {
-    if is_thrown { old game.shown_aim == aim }
+    if is_thrown { old aiming.shown_aim == aim }
   }
 
   if not has_the_pail(event) { return }
-  has_target = game.shown_aim is not none
+  has_target = aiming.shown_aim is not none
   hand.put_down()
-  if has_target { game.throw() }
+  if has_target { moves.throw() }
 }
 
 fn throw_by_key(event: KeyEvent) {
   // The buttons on the closing card keep their own keys.
   if not event.target_is_self { return }
   event.prevent_default()
-  if not event.repeat { game.throw() }
+  if not event.repeat { moves.throw() }
 }
 
 pub view Stage() {
@@ -97,14 +99,14 @@ pub view Stage() {
     >
       <Scene
         voyage={game.voyage}
-        aim={game.shown_aim}
-        future={game.outlook?.first_seconds}
-        earlier_aim={game.earlier_aim}
+        aim={aiming.shown_aim}
+        future={aiming.outlook?.first_seconds}
+        earlier_aim={aiming.earlier_aim}
         ripples={ripples.recent}
       />
     </svg>
     <p id="promise" aria-live="polite">
-      if game.outlook is some(outlook) { <span>{words.promise(outlook.outcome)}</span> }
+      if aiming.outlook is some(outlook) { <span>{words.promise(outlook.outcome)}</span> }
     </p>
     <Ending/>
   </div>

@@ -2,6 +2,7 @@
 import icons { Icon }
 import ./dialogs { Frame }
 import ./game
+import ./moves
 import ./progress
 import ./rules/ferry { Landing }
 import ./rules/levels { Level, levels }
@@ -18,7 +19,7 @@ pub view Timetable() {
           aria-current={number == game.level_number}
           autofocus={number == game.level_number}
           on.click={
-            game.start(number)
+            moves.start(number)
             dialogs.close()
           }
         >

@@ -1,4 +1,5 @@
 // Winding time back and forth, whether by the slider, its buttons or the keys.
+import ./clock
 import ./dialogs
 import ./game
 import ./hand
@@ -36,7 +37,7 @@ pub fn wind_to(tick: Int) {
   jump_to(tick)
   ripples.clear()
   progress.note_result(game.play)
-  if game.moment == game.end { game.resume() } else { game.stop() }
+  if game.moment == game.end { clock.resume() } else { clock.stop() }
 }
 
 fn jump_to(tick: Int) {

@@ -1,14 +1,12 @@
 // Every pail goes to the target that was shown as it was thrown.
 import random
-import test_tabs { BrowserTab, css, role }
+import test_tabs { BrowserTab, css }
 import ./helpers {
-  aim_taken_back, instruments, is_stopped, open_game, open_route, point_at, reading, target,
-  text_of, throw_at, wind_to, wind_to_end,
+  Pointer, aim_taken_back, hold_at, instruments, is_stopped, open_crossing, open_game, open_route,
+  picture, point_at, reading, target, text_of, throw_at, wind_to, wind_to_end,
 }
 
 with test_tabs
-
-const picture = role(:img, "The millpond")
 
 fn expect_finish(tab: BrowserTab, time: Str) {
   wind_to_end(tab)
@@ -49,8 +47,7 @@ test "a finger that's held still on an upright tablet throws at the target" {
 
 test "letting go throws at the target that the arrow keys have moved" {
   tab = open_game()
-  point_at(tab, 580, 160)
-  tab.pointer_down()
+  hold_at(tab, 580, 160)
   for _ in 0..10 { tab.press("right") }
   expect target(tab) == (640.0, 160.0)
   tab.pointer_up()
@@ -59,12 +56,10 @@ test "letting go throws at the target that the arrow keys have moved" {
 }
 
 test "letting go after an arrow key throws while the wheel is turning too" {
-  tab = open_route("Across the Pond")
-  throw_at(tab, 510, 120)
+  tab = open_crossing()
   wind_to(tab, "12.2")
   tab.press("p")
-  point_at(tab, 594, 160)
-  tab.pointer_down()
+  hold_at(tab, 594, 160)
   tab.press("right")
   expect is_stopped(tab) and target(tab) == (600.0, 160.0)
   tab.pointer_up()
@@ -87,8 +82,7 @@ test "a change of window that undoes a scroll doesn't move the target" {
   tab = open_game()
   tab.resize(390, 800)
   tab.scroll_by(css("html"), 0.0, 30.0)
-  point_at(tab, 600, 160)
-  tab.pointer_down()
+  hold_at(tab, 600, 160)
   point_at(tab, 640, 160)
   tab.resize(844, 390)
   expect target(tab) == (640.0, 160.0)
@@ -111,13 +105,11 @@ test "a press brings the target to the pointer, from where Take back left it" {
 
 test "a drag to the pond throws nothing, and a drag in the sky throws where it ends" {
   tab = open_game()
-  point_at(tab, 640, 160)
-  tab.pointer_down()
+  hold_at(tab, 640, 160)
   point_at(tab, 640, 600)
   tab.pointer_up()
   expect instruments(tab) == "mid-pond, 0 / 0 / 300, 3 left"
-  point_at(tab, 500, 200)
-  tab.pointer_down()
+  hold_at(tab, 500, 200)
   point_at(tab, 640, 160)
   tab.pointer_up()
   expect_finish(tab, "4.56")
@@ -128,13 +120,9 @@ type Meanwhile = drag | drag_to_pond | arrow_key | change_of_window
 
 const windows = [(390, 800), (844, 390), (850, 1000), (834, 1194), (1280, 800), (800, 600)]
 
-fn drag_to(tab: BrowserTab, is_touch: Bool, x: Int, y: Int) {
-  if is_touch { tab.finger_move(picture, F64(x), F64(y)) } else { point_at(tab, x, y) }
-}
-
 test "whatever happens with the pail in hand, it goes to the target that's shown" {
   set_time_limit(120s)
-  (is_touch, seed) = (each(false, true), each(0..4))
+  (pointer, seed) = (each(Pointer.mouse, Pointer.finger), each(0..4))
   var dice = random.new(u64(seed))
   tab = open_game()
   tab.resize(390, 800)
@@ -150,17 +138,11 @@ test "whatever happens with the pail in hand, it goes to the target that's shown
     // This is little enough to leave the whole picture in the window.
     for pixels in [-2000, dice.below(40)] { tab.scroll_by(css("html"), 0.0, F64(pixels)) }
     (x, y) = (300 + dice.below(600), 80 + dice.below(400))
-    if is_touch {
-      tab.finger_down(picture, F64(x), F64(y))
-    } else {
-      point_at(tab, x, y)
-      tab.pointer_down()
-    }
-
+    pointer.press(tab, picture, F64(x), F64(y))
     for _ in 0..1 + dice.below(3) {
       match Meanwhile.all[dice.below(Meanwhile.all.size)] {
-        :drag => drag_to(tab, is_touch, dice.below(1200), dice.below(500))
-        :drag_to_pond => drag_to(tab, is_touch, dice.below(1200), 600)
+        :drag => pointer.drag(tab, picture, F64(dice.below(1200)), F64(dice.below(500)))
+        :drag_to_pond => pointer.drag(tab, picture, F64(dice.below(1200)), 600.0)
         :arrow_key => tab.press(["left", "up", "shift+right", "shift+down"][dice.below(4)])
         :change_of_window => {
           (width, height) = windows[dice.below(windows.size)]
@@ -173,7 +155,7 @@ test "whatever happens with the pail in hand, it goes to the target that's shown
 
     shown = target(tab)
     if shown is not none and dice.below(4) == 0 { tab.press_in(css("#stage"), "space") }
-    if is_touch { tab.finger_up() } else { tab.pointer_up() }
+    pointer.let_go(tab)
     expect text_of(tab, "#pails") == "{if shown is none { pails } else { pails - 1 }} left"
     if shown is not none { expect aim_taken_back(tab) == shown }
   }

@@ -1,6 +1,7 @@
-import test_tabs { BoundingBox, BrowserTab, css, open_tab, role, wait }
+import test_tabs { BoundingBox, BrowserTab, css, open_tab, wait }
 import ./helpers {
-  drops_drawn, ferry_x, open_game, open_route, point_at, text_of, throw_at, wind_to, wind_to_end,
+  Pointer, aim_to_miss, drops_drawn, ferry_x, hold_at, open_game, open_route, picture, picture_box,
+  point_at, text_of, throw_at, throw_for_cold_feet, wind_to, wind_to_end,
 }
 
 with test_tabs
@@ -24,7 +25,6 @@ test "the page fits a small phone, even with the longest route or a dialog" {
 
 test "a second finger doesn't throw, and nor does a touch that's interrupted" {
   tab = open_game()
-  picture = role(:img, "The millpond")
   tab.finger_down(picture, 640.0, 160.0)
   tab.finger_down(picture, 400.0, 300.0, finger: 2)
   tab.finger_up(finger: 2)
@@ -57,19 +57,18 @@ test "random use breaks nothing" {
 
 test "a pail that's in hand when the help opens isn't thrown behind it" {
   tab = open_game()
-  point_at(tab, 640, 160)
-  tab.pointer_down()
+  hold_at(tab, 640, 160)
   tab.press_in("How to play", "enter")
   tab.pointer_up()
   expect tab.count(css("dialog")) == 1 and text_of(tab, "#pails") == "3 left"
 }
 
 type Sailor = nobody | player | miller_aiming | miller_sailing
-type Hand = empty | mouse | finger
 
 test "no voyage goes on behind a dialog, whoever is sailing and whatever is held" {
   set_time_limit(120s)
-  (sailor, hand) = (Sailor.all[each(0..4)], Hand.all[each(0..3)])
+  sailor = Sailor.all[each(0..4)]
+  holder: Pointer? = each(none, some(Pointer.mouse), some(Pointer.finger))
   for button in ["Routes", "How to play"] {
     tab = open_game()
     match sailor {
@@ -80,12 +79,10 @@ test "no voyage goes on behind a dialog, whoever is sailing and whatever is held
 
     if sailor == :miller_sailing { wait(2s) }
     point_at(tab, 640, 160)
-    if hand == :mouse { tab.pointer_down() }
-    if hand == :finger { tab.finger_down(role(:img, "The millpond"), 640.0, 160.0) }
+    if holder is some(pointer) { pointer.press(tab, picture, 640.0, 160.0) }
     tab.press_in(button, "enter")
     covered = (text_of(tab, "#pails"), tab.attribute(css(".spray"), "d"))
-    if hand == :mouse { tab.pointer_up() }
-    if hand == :finger { tab.finger_up() }
+    if holder is some(pointer) { pointer.let_go(tab) }
     wait(2s)
     expect tab.count(css("dialog")) == 1
     expect (text_of(tab, "#pails"), tab.attribute(css(".spray"), "d")) == covered
@@ -117,12 +114,7 @@ test "the picture, the slider and the controls fit, and the card neither moves n
   if each(false, true) { tab.click("Practice") }
   expect playing_parts(tab).size == 14 and playing_parts(tab).all(part => is_within(part, window))
 
-  // This way of finishing it brings the tallest card.
-  for (time, x, y) in [("", 620, 120), ("7.9", 680, 160), ("18.8", 590, 160)] {
-    if time != "" { wind_to(tab, time) }
-    throw_at(tab, x, y)
-  }
-
+  throw_for_cold_feet(tab, :by_winding)
   parts = playing_parts(tab)
   wind_to_end(tab)
   wait(1s)
@@ -145,11 +137,10 @@ test "on a phone, the forecast's figures can be read, and even its last lantern 
 
   // A pail that misses leaves the last call at 10.96 s, which is now at the end of the line.
   wind_to(tab, "1")
-  point_at(tab, 310, 450)
+  aim_to_miss(tab)
   expect tab.texts(css(".forecast text")) == ["now", "5 s", "10 s", "1", "2", "3"]
   for figure in tab.bounding_boxes(css(".forecast text")) { expect figure.height >= 13.0 }
-  picture = tab.bounding_box(css("#stage > svg"))
   for lantern in tab.bounding_boxes(css(".forecast .call text")) {
-    expect is_within(lantern, picture)
+    expect is_within(lantern, picture_box(tab))
   }
 }

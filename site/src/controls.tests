@@ -1,9 +1,12 @@
 import test_tabs { BrowserTab, css, role, wait }
-import ./helpers { drops_drawn, ferry_x, numbers_in, open_game, point_at, text_of, throw_at }
+import ./helpers {
+  drops_drawn, ferry_x, hold_at, numbers_in, open_game, open_route, picture, point_at, target,
+  text_of, throw_at, throw_to_miss,
+}
 
 with test_tabs
 
-fn picture_of(tab: BrowserTab) -> (List<List<F64>>, Text) {
+fn snapshot(tab: BrowserTab) -> (List<List<F64>>, Text) {
   parts = [(".spray", "d"), (".track", "d"), (".wheel", "transform"), (".ferry", "transform")]
   (parts.map(((part, name)) => numbers_in(tab, part, name)), text_of(tab, "dd, .drops li"))
 }
@@ -21,7 +24,7 @@ test "Stop time holds the wheel while the pointer aims, until it's pressed again
   stopped_at = ferry_x(tab)
   point_at(tab, 700, 200)
   wait(1s)
-  expect ferry_x(tab) == stopped_at and numbers_in(tab, ".target", "transform") == [700.0, 200.0]
+  expect ferry_x(tab) == stopped_at and target(tab) == (700.0, 200.0)
   expect text_of(tab, "#commentary") == "Time stands still while you aim for Chapel Stairs."
   tab.click("Stop time")
   wait(500ms)
@@ -55,26 +58,24 @@ test "Take back returns to the moment of each throw in turn, and marks where it 
 
   tab.click("Take back")
   expect ferry_x(tab) == 600.0 and drops_drawn(tab) == 0 and tab.is_disabled("Take back")
-  expect numbers_in(tab, ".target", "transform") == [540.0, 130.0]
+  expect target(tab) == (540.0, 130.0)
   throw_at(tab, 640, 160)
   expect tab.count(css(".earlier-aim")) == 0
 }
 
 test "Take back restores every drop, the chart and the calls, and the same throw plays out again" {
   set_time_limit(120s)
-  tab = open_game()
-  tab.click("Routes")
-  tab.click("Second Thoughts")
+  tab = open_route("Second Thoughts")
   throw_at(tab, 530, 120)
   wait(3s)
-  moment = picture_of(tab)
+  moment = snapshot(tab)
   for _ in 0..2 {
-    throw_at(tab, 310, 450)
+    throw_to_miss(tab)
     wait(4s)
     expect text_of(tab, ".route .done .name") == "Willow Wharf"
     tab.click("Take back")
     wait(1s)
-    expect picture_of(tab) == moment and tab.count(css(".route .done")) == 0
+    expect snapshot(tab) == moment and tab.count(css(".route .done")) == 0
   }
 }
 
@@ -85,8 +86,7 @@ test "a change of mind after Take back leaves the wheel waiting at that moment" 
   throw_at(tab, 700, 200)
   tab.click("Take back")
   moment = ferry_x(tab)
-  point_at(tab, 650, 200)
-  tab.pointer_down()
+  hold_at(tab, 650, 200)
   point_at(tab, 650, 650)
   tab.pointer_up()
   wait(1s)
@@ -105,9 +105,9 @@ fn fidget_with(tab: BrowserTab, fidget: Fidget) {
   match fidget {
     :hover => point_at(tab, 500, 300)
     :hurry => tab.click("Hurry")
-    :right_click => tab.right_click(css("#stage svg"))
+    :right_click => tab.right_click(picture)
     :drag(:interrupted_touch) => {
-      tab.finger_down(role(:img, "The millpond"), 700.0, 200.0)
+      tab.finger_down(picture, 700.0, 200.0)
       tab.cancel_touch()
     }
     :drag(end) => {

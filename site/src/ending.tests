@@ -1,5 +1,7 @@
 import test_tabs { css, wait }
-import ./helpers { ferry_x, numbers_in, open_game, text_of, throw_at }
+import ./helpers {
+  ferry_x, numbers_in, open_game, open_route, text_of, throw_at, throw_for_cold_feet, throw_to_miss,
+}
 
 with test_tabs
 
@@ -19,7 +21,7 @@ test "finishing a route leads on to the next" {
 
 test "a wasted pail costs the star" {
   tab = open_game()
-  throw_at(tab, 310, 450)
+  throw_to_miss(tab)
   throw_at(tab, 640, 160)
   wait(6s)
   expect text_of(tab, ".ending p") == "You threw 2 pails. The miller can do it with 1."
@@ -28,7 +30,7 @@ test "a wasted pail costs the star" {
 
 test "three misses becalm the ferry, and the last can be thrown again" {
   tab = open_game()
-  for _ in 0..3 { throw_at(tab, 310, 450) }
+  for _ in 0..3 { throw_to_miss(tab) }
   expect tab.count(css(".ending")) == 0
   wait(2s)
   expect text_of(tab, ".ending p") == "The ferry made 0 of 1 call."
@@ -40,26 +42,19 @@ test "three misses becalm the ferry, and the last can be thrown again" {
 
 test "a becalmed ferry is told how many calls it made" {
   set_time_limit(120s)
-  tab = open_game()
-  tab.click("Routes")
-  tab.click("Across the Pond")
+  tab = open_route("Across the Pond")
   tab.click("Hurry")
   throw_at(tab, 510, 120)
-  for _ in 0..2 { throw_at(tab, 310, 450) }
+  for _ in 0..2 { throw_to_miss(tab) }
   wait(15s)
   expect text_of(tab, ".ending p") == "The ferry made 1 of 2 calls."
 }
 
 test "the player can sail the last route, whose long voyage fits the chart, and there's no next" {
   set_time_limit(120s)
-  tab = open_game()
-  tab.click("Routes")
-  tab.click("Cold Feet")
-  for (x, y, time) in [(620, 120, 7900ms), (680, 160, 10900ms), (590, 160, 10s)] {
-    throw_at(tab, x, y)
-    wait(time)
-  }
-
+  tab = open_route("Cold Feet")
+  throw_for_cold_feet(tab, :by_waiting)
+  wait(10s)
   expect tab.texts(css(".ending p")) == [
     "You threw 3 pails. The miller does no better.",
     "That was the last route, and the ferry can rest.",

@@ -1,12 +1,14 @@
 import test_tabs { css, wait }
-import ./helpers { drops_drawn, ferry_x, numbers_in, open_game, text_of, throw_at }
+import ./helpers {
+  drops_drawn, ferry_x, numbers_in, open_game, open_route, target, text_of, throw_at, throw_to_miss,
+}
 
 with test_tabs
 
 test "the miller aims, throws and finishes, and it doesn't count as the player's" {
   tab = open_game()
   tab.click("Show me")
-  expect numbers_in(tab, ".target", "transform") == [640.0, 160.0]
+  expect target(tab) == (640.0, 160.0)
   expect text_of(tab, "#commentary") == "The miller is making for Chapel Stairs."
   wait(8s)
   expect tab.is_visible("That's the miller's way") and text_of(tab, "#stars") == "0 of 12"
@@ -16,9 +18,7 @@ test "the miller aims, throws and finishes, and it doesn't count as the player's
 
 test "the miller's timing holds on a route of three pails, even in a hurry" {
   set_time_limit(120s)
-  tab = open_game()
-  tab.click("Routes")
-  tab.click("Cold Feet")
+  tab = open_route("Cold Feet")
   tab.click("Hurry")
   tab.click("Show me")
   wait(20s)
@@ -28,7 +28,7 @@ test "the miller's timing holds on a route of three pails, even in a hurry" {
 test "the player can't throw or take back while watching" {
   tab = open_game()
   tab.click("Show me")
-  throw_at(tab, 310, 450)
+  throw_to_miss(tab)
   tab.press("space")
   expect drops_drawn(tab) == 0
   wait(2s)
@@ -66,7 +66,7 @@ test "whatever is pressed meanwhile, the miller finishes and nothing is saved" {
 
 test "watching the miller leaves a worse result of the player's as it was" {
   tab = open_game()
-  throw_at(tab, 310, 450)
+  throw_to_miss(tab)
   throw_at(tab, 640, 160)
   wait(6s)
   saved = tab.stored(:local, "record")
@@ -78,9 +78,7 @@ test "watching the miller leaves a worse result of the player's as it was" {
 
 test "two tabs that are sailing at once keep each other's results" {
   set_time_limit(120s)
-  (first, second) = (open_game(), open_game())
-  second.click("Routes")
-  second.click("Second Thoughts")
+  (first, second) = (open_game(), open_route("Second Thoughts"))
   throw_at(first, 640, 160)
   throw_at(second, 530, 120)
   wait(12s)

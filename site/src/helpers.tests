@@ -1,21 +1,13 @@
 // Steps and readings that the page tests share.
-import test_tabs { BrowserTab, css, open_tab, role, wait }
+import test_tabs { BoundingBox, BrowserTab, css, open_tab, role, wait }
+
+// A place on this is given in the picture's own units, and on anything else in pixels.
+pub const picture = role(:img, "The millpond")
 
 pub fn open_game() -> BrowserTab {
   tab = open_tab("/")
   tab.set_frame_rate(10)
   tab
-}
-
-// Moves the pointer to a place that's given in the picture's own units.
-pub fn point_at(tab: BrowserTab, x: Int, y: Int) {
-  tab.point_at(role(:img, "The millpond"), F64(x), F64(y))
-}
-
-pub fn throw_at(tab: BrowserTab, x: Int, y: Int) {
-  point_at(tab, x, y)
-  tab.pointer_down()
-  tab.pointer_up()
 }
 
 pub fn open_route(title: Str) -> BrowserTab {
@@ -26,6 +18,68 @@ pub fn open_route(title: Str) -> BrowserTab {
   // A press that comes sooner may be taken for the second half of a double click.
   wait(500ms)
   tab
+}
+
+// Route 4, with its first pail thrown.
+pub fn open_crossing() -> BrowserTab {
+  tab = open_route("Across the Pond")
+  throw_at(tab, 510, 120)
+  tab
+}
+
+// For a test that's made by mouse and again by touch.
+pub type Pointer = mouse | finger
+
+pub fn Pointer.press(self, tab: BrowserTab, part: Str, x: F64, y: F64) {
+  match self {
+    :mouse => {
+      tab.point_at(part, x, y)
+      tab.pointer_down()
+    }
+    :finger => tab.finger_down(part, x, y)
+  }
+}
+
+pub fn Pointer.drag(self, tab: BrowserTab, part: Str, x: F64, y: F64) {
+  if self == :mouse { tab.point_at(part, x, y) } else { tab.finger_move(part, x, y) }
+}
+
+pub fn Pointer.let_go(self, tab: BrowserTab) {
+  if self == :mouse { tab.pointer_up() } else { tab.finger_up() }
+}
+
+pub fn Pointer.click(self, tab: BrowserTab, part: Str, x: F64, y: F64) {
+  @press(tab, part, x, y)
+  @let_go(tab)
+}
+
+// These use the mouse on the picture.
+pub fn point_at(tab: BrowserTab, x: Int, y: Int) { tab.point_at(picture, F64(x), F64(y)) }
+
+pub fn hold_at(tab: BrowserTab, x: Int, y: Int) {
+  Pointer.mouse.press(tab, picture, F64(x), F64(y))
+}
+
+pub fn throw_at(tab: BrowserTab, x: Int, y: Int) {
+  Pointer.mouse.click(tab, picture, F64(x), F64(y))
+}
+
+// A pail that's aimed here falls in the pond, well short of the wheel.
+const miss = (310, 450)
+
+pub fn aim_to_miss(tab: BrowserTab) { point_at(tab, miss.0, miss.1) }
+pub fn throw_to_miss(tab: BrowserTab) { throw_at(tab, miss.0, miss.1) }
+
+pub type Passing = by_winding | by_waiting
+
+// Makes three throws that will finish Cold Feet, which is the last route and has the most calls.
+// They earn its star, and bring the tallest card.
+pub fn throw_for_cold_feet(tab: BrowserTab, passing: Passing) {
+  throw_at(tab, 620, 120)
+  for (gap, moment, x, y) in [(7900ms, "7.9", 680, 160), (10900ms, "18.8", 590, 160)] {
+    if passing == :by_waiting { wait(gap) } else { wind_to(tab, moment) }
+    throw_at(tab, x, y)
+  }
 }
 
 // Sets the slider, to a number of seconds.
@@ -45,6 +99,8 @@ pub fn numbers_in(tab: BrowserTab, selector: Str, name: Str) -> List<F64> {
   spaced = text.replace("(", " ").replace(")", " ").replace("%", " ")
   spaced.words().list().filter_map(word => word.to_float())
 }
+
+pub fn picture_box(tab: BrowserTab) -> BoundingBox { tab.bounding_box(picture) }
 
 // Where the target is drawn, if one is shown.
 pub fn target(tab: BrowserTab) -> (F64, F64)? {

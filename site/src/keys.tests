@@ -1,7 +1,7 @@
 import test_tabs { BrowserTab, css, wait }
 import ./helpers {
-  aim_taken_back, drops_drawn, ferry_x, is_stopped, numbers_in, open_game, open_route, point_at,
-  reading, target, text_of, throw_at, wind_to, wind_to_end,
+  aim_taken_back, drops_drawn, ferry_x, hold_at, is_stopped, open_crossing, open_game, point_at,
+  reading, target, text_of, throw_at, throw_to_miss, wind_to, wind_to_end,
 }
 
 with test_tabs
@@ -11,7 +11,7 @@ test "a route can be played with the keyboard alone" {
   for _ in 0..17 { tab.press("right") }
   for _ in 0..5 { tab.press("down") }
   for _ in 0..2 { tab.press("shift+left") }
-  expect numbers_in(tab, ".target", "transform") == [640.0, 160.0]
+  expect target(tab) == (640.0, 160.0)
   tab.press("space")
   wait(6s)
   expect tab.is_focused("Next route")
@@ -58,7 +58,7 @@ test "keys do nothing behind the help" {
   tab = open_game()
   tab.click("How to play")
   tab.press("right")
-  expect tab.count(css("dialog")) == 1 and numbers_in(tab, ".target", "transform") == [540.0, 130.0]
+  expect tab.count(css("dialog")) == 1 and target(tab) == (540.0, 130.0)
   tab.press("escape")
   expect tab.count(css("dialog")) == 0
 }
@@ -66,8 +66,7 @@ test "keys do nothing behind the help" {
 test "a key that ends a drag leaves nothing to throw when the button comes up" {
   (key, pails) = each(("escape", "3 left"), ("r", "3 left"), ("space", "2 left"))
   tab = open_game()
-  point_at(tab, 640, 160)
-  tab.pointer_down()
+  hold_at(tab, 640, 160)
   tab.press(key)
   tab.pointer_up()
   expect text_of(tab, "#pails") == pails
@@ -107,7 +106,7 @@ fn open_at(situation: Situation) -> BrowserTab {
   match situation {
     :started_over | :under_way | :finished => throw_at(tab, 640, 160)
     :watching => tab.click("Show me")
-    :becalmed => for _ in 0..3 { throw_at(tab, 310, 450) }
+    :becalmed => for _ in 0..3 { throw_to_miss(tab) }
   }
 
   if situation == :started_over { tab.click("Start over") }
@@ -165,8 +164,7 @@ test "the help explains winding, and lists its keys" {
 
 test "Space throws at the latest aim while time is running and no target is shown" {
   set_time_limit(120s)
-  tab = open_route("Across the Pond")
-  throw_at(tab, 510, 120)
+  tab = open_crossing()
   point_at(tab, 640, 160)
   wait(10s)
   expect target(tab) is none
@@ -178,8 +176,7 @@ test "Space throws at the latest aim while time is running and no target is show
 
 test "Space throws a pail that's been dragged over the pond, and letting go throws no other" {
   tab = open_game()
-  point_at(tab, 640, 160)
-  tab.pointer_down()
+  hold_at(tab, 640, 160)
   point_at(tab, 640, 600)
   expect target(tab) is none
   tab.press("space")
@@ -189,12 +186,10 @@ test "Space throws a pail that's been dragged over the pond, and letting go thro
 
 // Route 4, five seconds after its first throw, with Stop time off and the second pail in hand.
 fn open_with_pail_in_hand() -> BrowserTab {
-  tab = open_route("Across the Pond")
-  throw_at(tab, 510, 120)
+  tab = open_crossing()
   wind_to(tab, "5")
   tab.click("Stop time")
-  point_at(tab, 640, 160)
-  tab.pointer_down()
+  hold_at(tab, 640, 160)
   tab
 }
 

@@ -1,12 +1,13 @@
 // The picture never moves by itself while a route is played.
 import random
 import test_tabs { BoundingBox, BrowserTab, css, wait }
-import ./helpers { open_game, open_route, point_at, text_of, throw_at, wind_to, wind_to_end }
+import ./helpers {
+  open_game, open_route, picture_box, point_at, text_of, throw_at, throw_for_cold_feet, wind_to,
+  wind_to_end,
+}
 import ./rules/levels { levels }
 
 with test_tabs
-
-fn picture(tab: BrowserTab) -> BoundingBox { tab.bounding_box(css("#stage > svg")) }
 
 fn scroll_down(tab: BrowserTab, pixels: Int) { tab.scroll_by(css("html"), 0.0, F64(pixels)) }
 
@@ -15,43 +16,37 @@ test "the picture stays put as the line under it changes, and through Show me to
   (width, height) = each((834, 1194), (850, 1000))
   tab = open_route("The Cider Run")
   tab.resize(width, height)
-  place = picture(tab)
+  place = picture_box(tab)
   throw_at(tab, 700, 200)
   for time in ["3", "4", "9.7", "12"] {
     wind_to(tab, time)
-    expect picture(tab) == place
+    expect picture_box(tab) == place
     tab.click("Stop time")
     wait(200ms)
-    expect picture(tab) == place
+    expect picture_box(tab) == place
   }
 
   wind_to_end(tab)
-  expect picture(tab) == place
+  expect picture_box(tab) == place
   tab.click("Show me")
-  expect picture(tab) == place
+  expect picture_box(tab) == place
   wind_to_end(tab)
-  expect tab.is_visible("That's the miller's way") and picture(tab) == place
+  expect tab.is_visible("That's the miller's way") and picture_box(tab) == place
 }
 
 test "in a short window, the card takes the focus without scrolling the picture away" {
   tab = open_game()
   tab.resize(800, 600)
-  place = picture(tab)
+  place = picture_box(tab)
   throw_at(tab, 640, 160)
   wait(6s)
-  expect tab.is_focused("Next route") and picture(tab) == place
+  expect tab.is_focused("Next route") and picture_box(tab) == place
 }
 
 test "the card can be seen without scrolling, and hides neither the slider nor the buttons" {
   set_time_limit(120s)
-
-  // This way of finishing it brings the tallest card.
   tab = open_route("Cold Feet")
-  for (time, x, y) in [("", 620, 120), ("7.9", 680, 160), ("18.8", 590, 160)] {
-    if time != "" { wind_to(tab, time) }
-    throw_at(tab, x, y)
-  }
-
+  throw_for_cold_feet(tab, :by_winding)
   wind_to_end(tab)
   wait(1s)
   for width in [320, 360, 375, 480, 600, 672, 768, 832] {
@@ -68,9 +63,9 @@ test "an arrow key doesn't scroll to the picture" {
   tab = open_game()
   tab.resize(390, 600)
   scroll_down(tab, 100)
-  place = picture(tab)
+  place = picture_box(tab)
   tab.press("right")
-  expect place.y < 0.0 and tab.is_focused(css("#stage")) and picture(tab) == place
+  expect place.y < 0.0 and tab.is_focused(css("#stage")) and picture_box(tab) == place
 }
 
 test "taking hold of a slider that's half out of the window doesn't scroll to it" {
@@ -78,10 +73,10 @@ test "taking hold of a slider that's half out of the window doesn't scroll to it
   tab.resize(390, 600)
   throw_at(tab, 640, 160)
   scroll_down(tab, 310)
-  (place, slider) = (picture(tab), tab.bounding_box("Time"))
+  (place, slider) = (picture_box(tab), tab.bounding_box("Time"))
   tab.point_at(css("html"), slider.x + 50.0, 320.0)
   tab.pointer_down()
-  expect slider.y < 0.0 and tab.is_focused("Time") and picture(tab) == place
+  expect slider.y < 0.0 and tab.is_focused("Time") and picture_box(tab) == place
 }
 
 test "a page that's scrolled to its foot stays there when the card goes" {
@@ -90,9 +85,9 @@ test "a page that's scrolled to its foot stays there when the card goes" {
   throw_at(tab, 640, 160)
   wait(6s)
   scroll_down(tab, 2000)
-  place = picture(tab)
+  place = picture_box(tab)
   tab.press("j")
-  expect place.y < 0.0 and text_of(tab, ".ending") == "" and picture(tab) == place
+  expect place.y < 0.0 and text_of(tab, ".ending") == "" and picture_box(tab) == place
 }
 
 test "the room that's kept for a scrolled page goes when it's scrolled back, or the window changes" {
@@ -124,10 +119,10 @@ test "the tenth star doesn't wrap the title, in a window that has only just room
   results = levels[1..10].map(level => "\"{level.title}\":{level.par()}")
   tab.store(:local, "record", "\{\"fewest_pails\":\{{results.join(",")}}}")
   tab.resize(1153, 611)
-  place = picture(tab)
+  place = picture_box(tab)
   throw_at(tab, 640, 160)
   wind_to_end(tab)
-  expect text_of(tab, "#stars") == "10 of 12" and picture(tab) == place
+  expect text_of(tab, "#stars") == "10 of 12" and picture_box(tab) == place
 }
 
 // These try each layout where it's tightest, and the test draws some more.
@@ -149,10 +144,10 @@ test "nothing that's done or said moves the picture, in any window, scrolled or 
       // A test's own steps may scroll, so they come before the picture is measured.
       tab.focus(if key is "pageup" | "end" { "Time" } else { css("#stage") })
       if is_scrolled { scroll_down(tab, 2000) }
-      place = picture(tab)
+      place = picture_box(tab)
       tab.press(key)
       wait(100ms)
-      expect picture(tab) == place
+      expect picture_box(tab) == place
       expect tab.count(css(".ending")) == if key is "end" | "l" { 1 } else { 0 }
     }
   }

@@ -1,7 +1,7 @@
 import test_tabs { BrowserTab, css, role, wait }
 import ./helpers {
-  instruments, is_stopped, marks, numbers_in, open_game, open_route, point_at, reading, text_of,
-  throw_at, wind_to, wind_to_end,
+  instruments, is_stopped, marks, open_game, open_route, point_at, reading, target, text_of,
+  throw_at, throw_to_miss, wind_to, wind_to_end,
 }
 
 with test_tabs
@@ -103,7 +103,7 @@ test "six throws becalm the ferry, and can be wound over and taken back" {
   expect tab.count(css(".ending")) == 0 and tab.count(css(".ahead")) == 2
   tab.click("Take back")
   expect reading(tab) == "15.00 s of 26.66 s" and tab.count(css(".ahead")) == 0
-  expect numbers_in(tab, ".target", "transform") == [520.0, 140.0]
+  expect target(tab) == (520.0, 140.0)
   expect instruments(tab).ends_with(", 6 / 25 / 269, 3 left")
 }
 
@@ -140,7 +140,7 @@ test "the switch stays on through Start over and choosing a route" {
 
 test "waiting for the last call in practice leaves a worse result as it was" {
   tab = open_game()
-  throw_at(tab, 310, 450)
+  throw_to_miss(tab)
   throw_at(tab, 640, 160)
   wind_to_end(tab)
   tab.click("Practice")
@@ -162,7 +162,7 @@ test "Space presses the switch, and the game's keys work while it has the focus"
 test "a sixth pail waits until the pond can fill it, and the page says why" {
   set_time_limit(120s)
   tab = open_practice("Across the Pond")
-  for _ in 0..6 { throw_at(tab, 310, 450) }
+  for _ in 0..6 { throw_to_miss(tab) }
   for key in ["left", "space"] { tab.press_in(css("#stage"), key) }
   expect instruments(tab) == "mid-pond, 300 / 0 / 0, 1 left" and not is_stopped(tab)
   expect text_of(tab, "#commentary")
@@ -176,7 +176,7 @@ test "a sixth pail waits until the pond can fill it, and the page says why" {
   wind_to(tab, "1.4")
   expect text_of(tab, "#promise") == "This throw makes no calls."
   expect text_of(tab, "#commentary") == "Time stands still while you aim for Willow Wharf."
-  throw_at(tab, 310, 450)
+  throw_to_miss(tab)
   expect text_of(tab, "#pails") == "0 left"
 }
 

@@ -1,5 +1,5 @@
 import test_tabs { wait }
-import ./helpers { open_game, open_route, throw_at, wind_to, wind_to_end }
+import ./helpers { open_crossing, open_game, throw_at, wind_to, wind_to_end }
 
 data Ear {}
 
@@ -31,8 +31,7 @@ test "a muted page is silent, even after a reload" {
 }
 
 test "winding over a throw or a call is silent, and running time makes their sounds again" {
-  tab = open_route("Across the Pond")
-  throw_at(tab, 510, 120)
+  tab = open_crossing()
   wind_to(tab, "5.9")
   tab.click("Later")
   wind_to(tab, "14.2")

@@ -1,6 +1,7 @@
 import test_tabs { BrowserTab, css, wait }
 import ./helpers {
-  drops_drawn, ferry_x, numbers_in, open_game, open_route, point_at, text_of, throw_at, wind_to,
+  Pointer, aim_to_miss, drops_drawn, ferry_x, hold_at, numbers_in, open_game, open_route, picture,
+  picture_box, point_at, reading, target, text_of, throw_at, throw_to_miss, wind_to,
 }
 
 with test_tabs
@@ -8,7 +9,7 @@ with test_tabs
 test "the target follows the pointer, and the arc goes through it" {
   tab = open_game()
   point_at(tab, 650, 150)
-  expect numbers_in(tab, ".target", "transform") == [650.0, 150.0]
+  expect target(tab) == (650.0, 150.0)
   dots = numbers_in(tab, ".arc", "d").chunks(3)
   expect dots.any(dot => (dot[0] - 650.0).hypot(dot[1] - 150.0) < 6.0)
 }
@@ -49,15 +50,14 @@ test "a click on a landing throws nothing" {
 
 test "the right button throws nothing" {
   tab = open_game()
-  tab.right_click(css("#stage svg"))
+  tab.right_click(picture)
   expect drops_drawn(tab) == 0
 }
 
 test "letting go over the pond or off the picture puts the pail down" {
   (x, y) = each((600, 650), (600, -10), (1210, 150))
   tab = open_game()
-  point_at(tab, 650, 150)
-  tab.pointer_down()
+  hold_at(tab, 650, 150)
   point_at(tab, x, y)
   expect tab.count(css(".arc")) == 0
   tab.pointer_up()
@@ -66,7 +66,7 @@ test "letting go over the pond or off the picture puts the pail down" {
 
 test "there's no fourth pail, and pressing for one doesn't stop the clock" {
   tab = open_game()
-  for _ in 0..4 { throw_at(tab, 310, 450) }
+  for _ in 0..4 { throw_to_miss(tab) }
   expect drops_drawn(tab) == 180
   tab.pointer_down()
   wait(3s)
@@ -101,7 +101,7 @@ test "a call that's coming is marked in its landing's lane" {
 
 test "water that misses makes ripples where it falls" {
   tab = open_game()
-  throw_at(tab, 310, 450)
+  throw_to_miss(tab)
   wait(1s)
   expect tab.count(css(".ripple")) == 0
   wait(1s)
@@ -110,13 +110,11 @@ test "water that misses makes ripples where it falls" {
 }
 
 test "a forecast made partway along numbers its calls by their places on the route" {
-  tab = open_game()
-  tab.click("Routes")
-  tab.click("Second Thoughts")
+  tab = open_route("Second Thoughts")
   throw_at(tab, 530, 120)
   wait(7s)
   expect tab.texts(css(".jetty.next .title")) == ["Bakery"]
-  point_at(tab, 310, 450)
+  aim_to_miss(tab)
   tab.pointer_down()
   expect tab.texts(css(".forecast .call")) == ["2"]
 }
@@ -138,7 +136,7 @@ test "the page says what a throw will do, and that changes as time is wound" {
   // The winning throw is ahead now, but another would drop it.
   throw_at(tab, 640, 160)
   wind_to(tab, "14.1")
-  point_at(tab, 310, 450)
+  aim_to_miss(tab)
   expect text_of(tab, "#promise") == "This throw makes no calls."
 }
 
@@ -148,7 +146,7 @@ test "the page tells of a winning call that's too late for the dotted line" {
   expect tab.texts(css(".forecast .call")) == ["1", "2"]
   expect text_of(tab, "#promise") == "This throw finishes the route."
   throw_at(tab, 650, 160)
-  expect text_of(tab, "#moment") == "0.00 s of 10.96 s"
+  expect reading(tab) == "0.00 s of 10.96 s"
 }
 
 test "the miller's aim is told of too, as if it were the last" {
@@ -159,16 +157,15 @@ test "the miller's aim is told of too, as if it were the last" {
 
 test "a press on what the page says of a throw is a press in the sky" {
   tab = open_game()
-  (words, picture) = (tab.bounding_box(css("#promise")), tab.bounding_box(css("#stage > svg")))
-  expect words.overlaps(picture)
-  press_window(tab, false, words.x + words.width / 2.0, words.y + words.height / 2.0)
+  words = tab.bounding_box(css("#promise"))
+  expect words.overlaps(picture_box(tab))
+  Pointer.mouse.click(tab, css("html"), words.x + words.width / 2.0, words.y + words.height / 2.0)
   expect drops_drawn(tab) == 60
 }
 
 test "leaving the window with the pail in hand puts it down" {
   tab = open_game()
-  point_at(tab, 640, 160)
-  tab.pointer_down()
+  hold_at(tab, 640, 160)
   tab.hide()
   tab.show()
   tab.pointer_up()
@@ -186,7 +183,7 @@ fn open_under(cover: Cover) -> BrowserTab {
   match cover {
     :finished => throw_at(tab, 640, 160)
     :becalmed => for _ in 0..3 {
-      throw_at(tab, 310, 450)
+      throw_to_miss(tab)
       wait(2s)
     }
     :demonstrated => tab.click("Show me")
@@ -200,7 +197,7 @@ fn open_under(cover: Cover) -> BrowserTab {
 
 test "pressing twice on a button over the picture throws nothing, and a press after that does" {
   set_time_limit(120s)
-  is_touch = each(false, true)
+  pointer = each(Pointer.mouse, Pointer.finger)
   (cover, button) = each(
     (Cover.finished, "Next route"),
     (Cover.finished, "Play again"),
@@ -214,26 +211,15 @@ test "pressing twice on a button over the picture throws nothing, and a press af
   tab = open_under(cover)
   box = tab.bounding_box(button)
   (x, y) = (box.x + box.width / 2.0, box.y + box.height / 2.0)
-  if is_touch { tab.tap(button) } else { tab.click(button) }
+  pointer.click(tab, button, box.width / 2.0, box.height / 2.0)
   wait(200ms)
 
   // The hand shakes a little between presses.
-  press_window(tab, is_touch, x + 3.0, y)
+  pointer.click(tab, css("html"), x + 3.0, y)
   expect tab.count(css("dialog, .ending")) == 0 and drops_drawn(tab) == 0
   wait(500ms)
-  press_window(tab, is_touch, x, y)
+  pointer.click(tab, css("html"), x, y)
   expect drops_drawn(tab) == 60
-}
-
-fn press_window(tab: BrowserTab, is_touch: Bool, x: F64, y: F64) {
-  if is_touch {
-    tab.finger_down(css("html"), x, y)
-    tab.finger_up()
-  } else {
-    tab.point_at(css("html"), x, y)
-    tab.pointer_down()
-    tab.pointer_up()
-  }
 }
 
 test "a double click outside a dialog closes it, and throws nothing" {
@@ -245,4 +231,12 @@ test "a double click outside a dialog closes it, and throws nothing" {
   }
 
   expect tab.count(css("dialog")) == 0 and drops_drawn(tab) == 0
+}
+
+test "a press elsewhere in the sky throws, however soon after a dialog has gone" {
+  tab = open_game()
+  tab.click("Routes")
+  tab.click("Second Thoughts")
+  throw_at(tab, 530, 120)
+  expect drops_drawn(tab) == 60
 }

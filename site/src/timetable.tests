@@ -1,5 +1,5 @@
 import test_tabs { css, wait }
-import ./helpers { ferry_x, open_game, text_of, throw_at }
+import ./helpers { ferry_x, open_game, text_of, throw_at, throw_to_miss }
 
 with test_tabs
 
@@ -30,7 +30,7 @@ test "the best result is kept, and a reload opens the first route that isn't fin
   for (misses, result, stars) in [
     (1, "Done in 2 pails", 0), (0, "Star for 1 pail", 1), (2, "Star for 1 pail", 1),
   ] {
-    for _ in 0..misses { throw_at(tab, 310, 450) }
+    for _ in 0..misses { throw_to_miss(tab) }
     throw_at(tab, 640, 160)
     wait(6s)
     tab.reload()

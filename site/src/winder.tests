@@ -1,19 +1,12 @@
 import test_tabs { BrowserTab, css, wait }
 import ./helpers {
-  ferry_x, instruments, is_stopped, marks, numbers_in, open_game, open_route, point_at, reading,
-  text_of, throw_at, wind_to, wind_to_end,
+  Pointer, ferry_x, hold_at, instruments, is_stopped, marks, open_crossing, open_game, open_route,
+  picture, point_at, reading, target, text_of, throw_at, throw_to_miss, wind_to, wind_to_end,
 }
 
 with test_tabs
 
-// Route 4, with its first pail thrown.
-fn open_crossing() -> BrowserTab {
-  tab = open_route("Across the Pond")
-  throw_at(tab, 510, 120)
-  tab
-}
-
-// The same, with a second pail thrown at ten seconds.
+// Route 4, with its second pail thrown at ten seconds.
 fn open_with_two_throws() -> BrowserTab {
   tab = open_crossing()
   wind_to(tab, "10")
@@ -74,8 +67,7 @@ test "a throw that's wound back over stays ahead, and flies by itself when time 
   expect instruments(tab) == "6.0 m west, 6 / 17 / 277, 2 left"
     and reading(tab) == "5.00 s of 26.66 s"
 
-  point_at(tab, 700, 200)
-  tab.pointer_down()
+  hold_at(tab, 700, 200)
   point_at(tab, 700, 650)
   tab.pointer_up()
   expect marks(tab) == ["Throw at 0.00 s", "Throw at 10.00 s, still ahead", "Call at 5.99 s"]
@@ -112,8 +104,7 @@ test "a becalmed voyage winds back, and Take back drops the latest throw made an
   expect tab.count(css(".ending")) == 0 and text_of(tab, "#pails") == "1 left"
 
   tab.click("Take back")
-  expect reading(tab) == "10.00 s of 16.29 s"
-    and numbers_in(tab, ".target", "transform") == [640.0, 160.0]
+  expect reading(tab) == "10.00 s of 16.29 s" and target(tab) == (640.0, 160.0)
   expect instruments(tab) == "3.9 m west, 1 / 1 / 298, 2 left"
   expect marks(tab) == ["Throw at 0.00 s", "Call at 5.99 s"]
 }
@@ -207,7 +198,7 @@ test "the arrow keys wind while the slider has the focus, and winding keeps the 
   ] {
     tab.press_in("Time", key)
     expect reading(tab) == "{time} s of 16.29 s" and tab.is_focused("Time")
-    expect numbers_in(tab, ".target", "transform") == [510.0, 120.0]
+    expect target(tab) == (510.0, 120.0)
   }
 }
 
@@ -249,8 +240,7 @@ test "a winding button repeats until it's let go, and then takes no further step
 test "nothing winds while the pail is held" {
   tab = open_crossing()
   wind_to(tab, "5")
-  point_at(tab, 640, 160)
-  tab.pointer_down()
+  hold_at(tab, 640, 160)
   for key in ["j", "l", "shift+l"] { tab.press(key) }
   for key in ["right", "end"] { tab.press_in("Time", key) }
   tab.press_in("Later", "enter")
@@ -275,50 +265,38 @@ fn along(tab: BrowserTab, fraction: F64) -> F64 {
   rail.x - slider.x + rail.width * fraction
 }
 
-fn take_hold(tab: BrowserTab, is_touch: Bool, fraction: F64) {
-  if is_touch {
-    tab.finger_down("Time", along(tab, fraction), 18.0)
-  } else {
-    tab.point_at("Time", along(tab, fraction), 18.0)
-    tab.pointer_down()
-  }
+fn take_hold(tab: BrowserTab, pointer: Pointer, fraction: F64) {
+  pointer.press(tab, "Time", along(tab, fraction), 18.0)
 }
 
-fn drag(tab: BrowserTab, is_touch: Bool, fraction: F64, y: F64 = 18.0) {
-  x = along(tab, fraction)
-  if is_touch { tab.finger_move("Time", x, y) } else { tab.point_at("Time", x, y) }
-}
-
-fn let_go(tab: BrowserTab, is_touch: Bool) {
-  if is_touch { tab.finger_up() } else { tab.pointer_up() }
+fn slide(tab: BrowserTab, pointer: Pointer, fraction: F64, y: F64 = 18.0) {
+  pointer.drag(tab, "Time", along(tab, fraction), y)
 }
 
 test "a drag stops time, lands on tenths or the end, and neither aims nor throws" {
   set_time_limit(120s)
-  is_touch = each(false, true)
+  pointer = each(Pointer.mouse, Pointer.finger)
   tab = open_crossing()
-  take_hold(tab, is_touch, 0.0)
+  take_hold(tab, pointer, 0.0)
   wait(1s)
   expect is_stopped(tab) and reading(tab) == "0.00 s of 16.29 s"
   for (fraction, time) in [(0.25, "4.10"), (0.498, "8.10"), (1.01, "16.29"), (0.307, "5.00")] {
-    drag(tab, is_touch, fraction)
+    slide(tab, pointer, fraction)
     expect reading(tab) == "{time} s of 16.29 s"
   }
 
   // This is up in the picture's sky.
-  drag(tab, is_touch, 0.307, y: -400.0)
-  let_go(tab, is_touch)
+  slide(tab, pointer, 0.307, y: -400.0)
+  pointer.let_go(tab)
   expect instruments(tab) == "6.0 m west, 6 / 17 / 277, 2 left" and tab.value("Time") == "5"
-  expect numbers_in(tab, ".target", "transform") == [510.0, 120.0]
+  expect target(tab) == (510.0, 120.0)
 }
 
 test "dragging to a mark goes to its moment" {
   tab = open_with_two_throws()
   for (mark, time) in [(".marks .call", "6.00"), (".marks .ahead", "10.00")] {
     (box, slider) = (tab.bounding_box(css(mark)), tab.bounding_box("Time"))
-    tab.point_at("Time", box.x + box.width / 2.0 - slider.x, 5.0)
-    tab.pointer_down()
-    tab.pointer_up()
+    Pointer.mouse.click(tab, "Time", box.x + box.width / 2.0 - slider.x, 5.0)
     expect reading(tab) == "{time} s of 26.66 s"
   }
 }
@@ -327,22 +305,22 @@ type Card = finished | becalmed | demonstrated
 
 test "no card interrupts a drag, or takes the slider's focus" {
   set_time_limit(120s)
-  is_touch = each(false, true)
+  pointer = each(Pointer.mouse, Pointer.finger)
   tab = open_game()
   match each(Card.finished, Card.becalmed, Card.demonstrated) {
     :finished => throw_at(tab, 640, 160)
-    :becalmed => for _ in 0..3 { throw_at(tab, 310, 450) }
+    :becalmed => for _ in 0..3 { throw_to_miss(tab) }
     :demonstrated => tab.click("Show me")
   }
 
-  take_hold(tab, is_touch, 0.0)
-  drag(tab, is_touch, 1.01)
+  take_hold(tab, pointer, 0.0)
+  slide(tab, pointer, 1.01)
   wait(500ms)
   expect tab.count(css(".ending")) == 1 and tab.is_focused("Time") and not is_stopped(tab)
-  drag(tab, is_touch, 0.5)
+  slide(tab, pointer, 0.5)
   expect tab.count(css(".ending")) == 0 and is_stopped(tab)
-  drag(tab, is_touch, 1.01)
-  let_go(tab, is_touch)
+  slide(tab, pointer, 1.01)
+  pointer.let_go(tab)
   expect tab.count(css(".ending")) == 1 and tab.is_focused("Time")
 
   // Nor does the card snatch the focus once it has moved on.
@@ -371,13 +349,13 @@ test "L brings the card as waiting does, and after J the picture has the focus a
 
 test "a drag does nothing once a dialog has opened, or a finger has picked up the pail" {
   tab = open_crossing()
-  take_hold(tab, false, 0.307)
+  take_hold(tab, :mouse, 0.307)
   if each(false, true) {
     tab.press_in("Routes", "enter")
     tab.point_at(css("dialog"), 500.0, 100.0)
   } else {
-    tab.finger_down(css("#stage svg"), 640.0, 160.0)
-    drag(tab, false, 0.8)
+    tab.finger_down(picture, 640.0, 160.0)
+    slide(tab, :mouse, 0.8)
   }
 
   expect reading(tab) == "5.00 s of 16.29 s"
@@ -396,13 +374,13 @@ test "the thumb goes on following time after the slider has been used" {
   set_time_limit(120s)
   tab = open_crossing()
   for way in Use.all {
-    is_touch = way != :mouse
+    pointer = if way == :mouse { Pointer.mouse } else { Pointer.finger }
     if way == :key {
       tab.press_in("Time", "home")
     } else {
-      take_hold(tab, is_touch, 0.1)
-      if way != :tap { drag(tab, is_touch, 0.307) }
-      if way == :canceled_finger { tab.cancel_touch() } else { let_go(tab, is_touch) }
+      take_hold(tab, pointer, 0.1)
+      if way != :tap { slide(tab, pointer, 0.307) }
+      if way == :canceled_finger { tab.cancel_touch() } else { pointer.let_go(tab) }
     }
 
     left_at = reading(tab)

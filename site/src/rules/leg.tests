@@ -10,7 +10,8 @@ test "a leg ends with the route's last call, or else when all has come to rest" 
 
 test "each moment of a leg, and past its end, is the one that waiting brings" {
   var log = Logbook(levels[0].voyage())
-  log.throw(Aim { x: 310, y: 450 })
+  miss = Aim { x: 310, y: 450 }
+  log.throw(miss)
   for _ in 0..7 { log.advance() }
   leg = Leg(log, Aim { x: 640, y: 160 })
   log.throw(leg.aim)

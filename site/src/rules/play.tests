@@ -145,13 +145,13 @@ test "two throws at one moment are both made again, and are taken back one at a 
 
 test "a sixth throw that the pond can't fill is refused, and the one that's ahead is kept" {
   var play = Play(3, is_practice: true)
-  aim = Aim { x: 310, y: 450 }
-  for _ in 0..5 { expect play.throw(aim) }
+  miss = Aim { x: 310, y: 450 }
+  for _ in 0..5 { expect play.throw(miss) }
   while not play.can_throw() { play.advance() }
-  expect play.throw(aim) and not play.throw(aim)
+  expect play.throw(miss) and not play.throw(miss)
   thrown = copy play.log
   play.wind_to(thrown.voyage.tick - 1)
-  expect not play.throw(aim) and play.tosses().size == 6 and play.log.voyage.pails_left == 1
+  expect not play.throw(miss) and play.tosses().size == 6 and play.log.voyage.pails_left == 1
   play.advance()
   expect play.log == thrown
 }

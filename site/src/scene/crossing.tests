@@ -1,5 +1,5 @@
 import test_tabs { becomes_true, css, wait }
-import ../helpers { ferry_x, numbers_in, open_game, text_of, throw_at }
+import ../helpers { ferry_x, numbers_in, open_game, open_route, picture_box, text_of, throw_at }
 
 with test_tabs
 
@@ -17,9 +17,7 @@ test "each lane is drawn over just the water where a call counts" {
 }
 
 test "the lit lane moves on with each call, and goes out after the last" {
-  tab = open_game()
-  tab.click("Routes")
-  tab.click("Second Thoughts")
+  tab = open_route("Second Thoughts")
   throw_at(tab, 530, 120)
   for title in ["Willow Wharf", "Bakery"] {
     expect text_of(tab, ".jetty.next .title") == title
@@ -29,7 +27,7 @@ test "the lit lane moves on with each call, and goes out after the last" {
     // This is where they are on the screen, so it takes in the styles too.
     hull = tab.bounding_box(css(".ferry .shadow"))
     expect lane.x <= hull.x + hull.width / 2.0 <= lane.x + lane.width
-    expect (lane.width / tab.bounding_box(css("#stage > svg")).width).is_near(80.0 / 1200.0, 0.001)
+    expect (lane.width / picture_box(tab).width).is_near(80.0 / 1200.0, 0.001)
   }
 
   expect tab.count(css(".jetty.next")) == 0

@@ -1,5 +1,5 @@
 import test_tabs { css, wait }
-import ../helpers { numbers_in, open_game, throw_at }
+import ../helpers { numbers_in, open_game, throw_at, throw_to_miss }
 
 with test_tabs
 
@@ -26,7 +26,7 @@ test "each practice pail is drawn where it can be seen, and the miller swings fo
 
   expect tab.count(css(".pail")) == 6 and tab.count(css(".swung")) == 0
   for left in reverse 0..6 {
-    throw_at(tab, 310, 450)
+    throw_to_miss(tab)
     expect tab.count(css(".pail")) == left and tab.count(css(".swung")) == 1
     wait(500ms)
   }

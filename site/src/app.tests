@@ -1,7 +1,7 @@
 import test_tabs { BoundingBox, BrowserTab, css, open_tab, wait }
 import ./helpers {
-  Pointer, aim_to_miss, drops_drawn, ferry_x, hold_at, open_game, open_route, picture, picture_box,
-  point_at, text_of, throw_at, throw_for_cold_feet, wind_to, wind_to_end,
+  Pointer, Situation, aim_to_miss, drops_drawn, ferry_x, hold_at, open_at, open_game, open_route,
+  picture, picture_box, point_at, text_of, throw_at, throw_for_cold_feet, wind_to, wind_to_end,
 }
 
 with test_tabs
@@ -63,21 +63,14 @@ test "a pail that's in hand when the help opens isn't thrown behind it" {
   expect tab.count(css("dialog")) == 1 and text_of(tab, "#pails") == "3 left"
 }
 
-type Sailor = nobody | player | miller_aiming | miller_sailing
-
 test "no voyage goes on behind a dialog, whoever is sailing and whatever is held" {
   set_time_limit(120s)
-  sailor = Sailor.all[each(0..4)]
+  situation = each(
+    Situation.fresh, Situation.about_to_finish, Situation.miller_aiming, Situation.miller_sailing,
+  )
   holder: Pointer? = each(none, some(Pointer.mouse), some(Pointer.finger))
   for button in ["Routes", "How to play"] {
-    tab = open_game()
-    match sailor {
-      :nobody => {}
-      :player => throw_at(tab, 540, 130)
-      :miller_aiming | :miller_sailing => tab.click("Show me")
-    }
-
-    if sailor == :miller_sailing { wait(2s) }
+    tab = open_at(situation)
     point_at(tab, 640, 160)
     if holder is some(pointer) { pointer.press(tab, picture, 640.0, 160.0) }
     tab.press_in(button, "enter")

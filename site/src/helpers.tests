@@ -70,6 +70,51 @@ const miss = (310, 450)
 pub fn aim_to_miss(tab: BrowserTab) { point_at(tab, miss.0, miss.1) }
 pub fn throw_to_miss(tab: BrowserTab) { throw_at(tab, miss.0, miss.1) }
 
+// Where things can stand on the first route.
+pub type Situation =
+  | fresh
+  | started_over
+  | about_to_finish
+  | about_to_be_becalmed
+  | miller_aiming
+  | miller_sailing
+  | finished
+  | becalmed
+  | demonstrated
+  | in_timetable
+  | in_help
+
+// Takes a page that has just opened to this situation.
+pub fn bring_about(tab: BrowserTab, situation: Situation) {
+  match situation {
+    :fresh => {}
+    :started_over | :about_to_finish | :finished => throw_at(tab, 640, 160)
+    :about_to_be_becalmed => for _ in 0..3 { throw_to_miss(tab) }
+
+    // Each pail lands before the next, so taking one back leaves no water in the air.
+    :becalmed => for _ in 0..3 {
+      throw_to_miss(tab)
+      wait(2s)
+    }
+    :miller_aiming | :miller_sailing | :demonstrated => tab.click("Show me")
+    :in_timetable => tab.click("Routes")
+    :in_help => tab.click("How to play")
+  }
+
+  match situation {
+    :started_over => tab.click("Start over")
+    :miller_sailing => wait(2s)
+    :finished | :demonstrated => wait(7s)
+    else => {}
+  }
+}
+
+pub fn open_at(situation: Situation) -> BrowserTab {
+  tab = open_game()
+  bring_about(tab, situation)
+  tab
+}
+
 pub type Passing = by_winding | by_waiting
 
 // Makes three throws that will finish Cold Feet, which is the last route and has the most calls.

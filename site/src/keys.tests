@@ -1,7 +1,7 @@
 import test_tabs { BrowserTab, css, wait }
 import ./helpers {
-  aim_taken_back, drops_drawn, ferry_x, hold_at, is_stopped, open_crossing, open_game, point_at,
-  reading, target, text_of, throw_at, throw_to_miss, wind_to, wind_to_end,
+  Situation, aim_taken_back, drops_drawn, ferry_x, hold_at, is_stopped, open_at, open_crossing,
+  open_game, point_at, reading, target, text_of, throw_at, wind_to, wind_to_end,
 }
 
 with test_tabs
@@ -99,21 +99,6 @@ test "an arrow key with no pail to aim leaves the focus on the closing card" {
   expect tab.is_focused("Next route")
 }
 
-type Situation = started_over | under_way | watching | finished | becalmed
-
-fn open_at(situation: Situation) -> BrowserTab {
-  tab = open_game()
-  match situation {
-    :started_over | :under_way | :finished => throw_at(tab, 640, 160)
-    :watching => tab.click("Show me")
-    :becalmed => for _ in 0..3 { throw_to_miss(tab) }
-  }
-
-  if situation == :started_over { tab.click("Start over") }
-  if situation is :finished | :becalmed { wait(5s) }
-  tab
-}
-
 // All that's said, the marks in the sky, and where the focus is.
 fn state_of(tab: BrowserTab) -> (Text, List<Int>) {
   parts = [".earlier-aim", ".target", "[aria-pressed=true]", "#stage:focus", ".ending :focus"]
@@ -122,7 +107,11 @@ fn state_of(tab: BrowserTab) -> (Text, List<Int>) {
 
 test "a key changes something just when its button, or the picture, could be used" {
   set_time_limit(120s)
-  situation = Situation.all[each(0..5)]
+  situation = each(
+    Situation.started_over, Situation.about_to_finish, Situation.miller_aiming, Situation.finished,
+    Situation.becalmed,
+  )
+
   for (key, button) in [("p", "Stop time"), ("z", "Take back"), ("r", "Start over"), ("up", "")] {
     tab = open_at(situation)
     is_usable = if key == "up" {

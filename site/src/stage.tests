@@ -1,7 +1,8 @@
 import test_tabs { BrowserTab, css, wait }
 import ./helpers {
-  Pointer, aim_to_miss, drops_drawn, ferry_x, hold_at, numbers_in, open_game, open_route, picture,
-  picture_box, point_at, reading, target, text_of, throw_at, throw_to_miss, wind_to,
+  Pointer, Situation, aim_to_miss, bring_about, drops_drawn, ferry_x, hold_at, numbers_in,
+  open_game, open_route, picture, picture_box, point_at, reading, target, text_of, throw_at,
+  throw_to_miss, wind_to,
 }
 
 with test_tabs
@@ -172,43 +173,28 @@ test "leaving the window with the pail in hand puts it down" {
   expect drops_drawn(tab) == 0
 }
 
-// Everything that can lie over the picture.
-type Cover = finished | becalmed | demonstrated | timetable | help
-
-fn open_under(cover: Cover) -> BrowserTab {
+// In a smaller window, the help's Close button is beside the picture, and not over it.
+fn open_large(situation: Situation) -> BrowserTab {
   tab = open_game()
-
-  // In a smaller window, the help's Close button is beside the picture.
   tab.resize(1600, 1000)
-  match cover {
-    :finished => throw_at(tab, 640, 160)
-    :becalmed => for _ in 0..3 {
-      throw_to_miss(tab)
-      wait(2s)
-    }
-    :demonstrated => tab.click("Show me")
-    :timetable => tab.click("Routes")
-    :help => tab.click("How to play")
-  }
-
-  if cover is not :timetable | :help { wait(7s) }
+  bring_about(tab, situation)
   tab
 }
 
 test "pressing twice on a button over the picture throws nothing, and a press after that does" {
   set_time_limit(120s)
   pointer = each(Pointer.mouse, Pointer.finger)
-  (cover, button) = each(
-    (Cover.finished, "Next route"),
-    (Cover.finished, "Play again"),
-    (Cover.becalmed, "Rethrow the last pail"),
-    (Cover.becalmed, "Try again"),
-    (Cover.demonstrated, "My turn"),
-    (Cover.timetable, "Second Thoughts"),
-    (Cover.help, "Close"),
+  (situation, button) = each(
+    (Situation.finished, "Next route"),
+    (Situation.finished, "Play again"),
+    (Situation.becalmed, "Rethrow the last pail"),
+    (Situation.becalmed, "Try again"),
+    (Situation.demonstrated, "My turn"),
+    (Situation.in_timetable, "Second Thoughts"),
+    (Situation.in_help, "Close"),
   )
 
-  tab = open_under(cover)
+  tab = open_large(situation)
   box = tab.bounding_box(button)
   (x, y) = (box.x + box.width / 2.0, box.y + box.height / 2.0)
   pointer.click(tab, button, box.width / 2.0, box.height / 2.0)
@@ -223,7 +209,7 @@ test "pressing twice on a button over the picture throws nothing, and a press af
 }
 
 test "a double click outside a dialog closes it, and throws nothing" {
-  tab = open_under(each(Cover.timetable, Cover.help))
+  tab = open_large(each(Situation.in_timetable, Situation.in_help))
   tab.point_at(css("dialog"), -60.0, 100.0)
   for _ in 0..2 {
     tab.pointer_down()

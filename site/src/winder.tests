@@ -1,7 +1,8 @@
 import test_tabs { BrowserTab, css, wait }
 import ./helpers {
-  Pointer, ferry_x, hold_at, instruments, is_stopped, marks, open_crossing, open_game, open_route,
-  picture, point_at, reading, target, text_of, throw_at, throw_to_miss, wind_to, wind_to_end,
+  Pointer, Situation, ferry_x, hold_at, instruments, is_stopped, marks, open_at, open_crossing,
+  open_game, open_route, picture, point_at, reading, target, text_of, throw_at, wind_to,
+  wind_to_end,
 }
 
 with test_tabs
@@ -301,18 +302,12 @@ test "dragging to a mark goes to its moment" {
   }
 }
 
-type Card = finished | becalmed | demonstrated
-
 test "no card interrupts a drag, or takes the slider's focus" {
   set_time_limit(120s)
   pointer = each(Pointer.mouse, Pointer.finger)
-  tab = open_game()
-  match each(Card.finished, Card.becalmed, Card.demonstrated) {
-    :finished => throw_at(tab, 640, 160)
-    :becalmed => for _ in 0..3 { throw_to_miss(tab) }
-    :demonstrated => tab.click("Show me")
-  }
-
+  tab = open_at(
+    each(Situation.about_to_finish, Situation.about_to_be_becalmed, Situation.miller_aiming)
+  )
   take_hold(tab, pointer, 0.0)
   slide(tab, pointer, 1.01)
   wait(500ms)

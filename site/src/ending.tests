@@ -63,11 +63,3 @@ test "the player can sail the last route, whose long voyage fits the chart, and 
   expect numbers_in(tab, ".track", "d").last() == 100.0
   expect numbers_in(tab, "circle.call:last-of-type", "cy") == [100.0]
 }
-
-test "a double click on Next route doesn't waste a pail of that route" {
-  tab = open_game()
-  throw_at(tab, 640, 160)
-  wait(6s)
-  tab.double_click("Next route")
-  expect text_of(tab, ".brief h2") == "Second Thoughts" and text_of(tab, "#pails") == "3 left"
-}

@@ -1,15 +1,79 @@
-// The picture never moves by itself while a route is played.
+// The page fits its window, and the picture never moves by itself while a route is played.
 import random
 import test_tabs { BoundingBox, BrowserTab, css, wait }
 import ./helpers {
-  open_game, open_route, picture_box, point_at, text_of, throw_at, throw_for_cold_feet, wind_to,
-  wind_to_end,
+  aim_to_miss, open_game, open_route, picture_box, point_at, text_of, throw_at, throw_for_cold_feet,
+  wind_to, wind_to_end,
 }
 import ./rules/levels { levels }
 
 with test_tabs
 
 fn scroll_down(tab: BrowserTab, pixels: Int) { tab.scroll_by(css("html"), 0.0, F64(pixels)) }
+
+fn is_within(inner: BoundingBox, outer: BoundingBox) -> Bool {
+  outer.x <= inner.x <= outer.x + outer.width - inner.width
+    and outer.y <= inner.y <= outer.y + outer.height - inner.height
+}
+
+fn playing_parts(tab: BrowserTab) -> List<BoundingBox> {
+  tab.bounding_boxes(
+    css(
+      "#stage > svg, #time, #moment, .winder button, .controls button, .controls label, header button"
+    )
+  )
+}
+
+test "the picture, the slider and the controls fit, and the card neither moves nor hides them" {
+  set_time_limit(120s)
+  (width, height) = each((390, 800), (844, 390), (1280, 800))
+  window = BoundingBox { x: 0.0, y: 0.0, width: F64(width), height: F64(height) }
+
+  // This has the longest list of calls.
+  tab = open_route("Cold Feet")
+  tab.resize(width, height)
+  if each(false, true) { tab.click("Practice") }
+  expect playing_parts(tab).size == 14 and playing_parts(tab).all(part => is_within(part, window))
+
+  throw_for_cold_feet(tab, :by_winding)
+  parts = playing_parts(tab)
+  wind_to_end(tab)
+  wait(1s)
+  card = tab.bounding_box(css(".ending"))
+  expect text_of(tab, ".ending h2") == "Every call made" and is_within(card, window)
+  expect playing_parts(tab) == parts and parts.all(part => is_within(part, window))
+  for part in tab.bounding_boxes(css(".wheel .rim, .bucket, .winder, #commentary, .controls")) {
+    expect not card.overlaps(part)
+  }
+
+  expect not tab.overflows_horizontally(css("html, .controls, .controls > *"))
+  tab.click("Play again")
+}
+
+test "the page fits a small phone, even with the longest route or a dialog" {
+  tab = open_game()
+  tab.resize(340, 640)
+  tab.click("Routes")
+  expect not tab.overflows_horizontally(css("dialog"))
+  tab.click("Cold Feet")
+  expect not tab.overflows_horizontally(css("html"))
+}
+
+test "on a phone, the forecast's figures can be read, and even its last lantern is in the picture" {
+  (width, height) = each((390, 800), (844, 390))
+  tab = open_route("The Forgotten Hat")
+  tab.resize(width, height)
+  throw_at(tab, 650, 160)
+
+  // A pail that misses leaves the last call at 10.96 s, which is now at the end of the line.
+  wind_to(tab, "1")
+  aim_to_miss(tab)
+  expect tab.texts(css(".forecast text")) == ["now", "5 s", "10 s", "1", "2", "3"]
+  for figure in tab.bounding_boxes(css(".forecast text")) { expect figure.height >= 13.0 }
+  for lantern in tab.bounding_boxes(css(".forecast .call text")) {
+    expect is_within(lantern, picture_box(tab))
+  }
+}
 
 test "the picture stays put as the line under it changes, and through Show me to its card" {
   set_time_limit(120s)

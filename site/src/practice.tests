@@ -1,3 +1,4 @@
+// The Practice switch, which gives a voyage six pails.
 import test_tabs { BrowserTab, css, role, wait }
 import ./helpers {
   instruments, is_stopped, marks, open_game, open_route, point_at, reading, target, text_of,

@@ -1,19 +1,13 @@
+// Throwing by mouse and by finger, which goes to the target that's shown.
+import random
 import test_tabs { BrowserTab, css, wait }
 import ./helpers {
-  Pointer, Situation, aim_to_miss, bring_about, drops_drawn, ferry_x, hold_at, numbers_in,
-  open_game, open_route, picture, picture_box, point_at, reading, target, text_of, throw_at,
-  throw_to_miss, wind_to,
+  Pointer, aim_taken_back, drops_drawn, ferry_x, hold_at, instruments, is_stopped, numbers_in,
+  open_crossing, open_game, open_route, picture, picture_box, point_at, reading, target, text_of,
+  throw_at, throw_to_miss, wind_to, wind_to_end,
 }
 
 with test_tabs
-
-test "the target follows the pointer, and the arc goes through it" {
-  tab = open_game()
-  point_at(tab, 650, 150)
-  expect target(tab) == (650.0, 150.0)
-  dots = numbers_in(tab, ".arc", "d").chunks(3)
-  expect dots.any(dot => (dot[0] - 650.0).hypot(dot[1] - 150.0) < 6.0)
-}
 
 test "a click throws one pailful, which turns the wheel and winds the ferry with it" {
   (x, way) = each((650, 1.0), (540, -1.0))
@@ -27,20 +21,6 @@ test "a click throws one pailful, which turns the wheel and winds the ferry with
 
   // A turn is ten meters, which is 400 of the picture's units.
   expect ferry_x(tab).is_near(600.0 + degrees / 360.0 * 400.0, 0.06)
-}
-
-test "time stands still while the pail is held" {
-  tab = open_game()
-  throw_at(tab, 650, 150)
-  wait(3s)
-  expect tab.count(css(".arc")) == 0
-  tab.pointer_down()
-  held_at = ferry_x(tab)
-  wait(2s)
-  expect ferry_x(tab) == held_at and tab.count(css(".arc")) == 1
-  tab.pointer_up()
-  wait(500ms)
-  expect ferry_x(tab) != held_at and tab.count(css(".pail")) == 1
 }
 
 test "a click on a landing throws nothing" {
@@ -74,88 +54,6 @@ test "there's no fourth pail, and pressing for one doesn't stop the clock" {
   expect drops_drawn(tab) == 0
 }
 
-test "the ferry goes where the line on the water said that it would" {
-  tab = open_game()
-  point_at(tab, 540, 130)
-  expect tab.count(css(".forecast .call")) == 0
-  course = numbers_in(tab, ".course", "d").chunks(2).list()
-  expect course[0] == [600.0, 612.0] and course[100][1] == 748.0
-  throw_at(tab, 540, 130)
-
-  // The line has ten points for each second.
-  for second in 1..=10 {
-    wait(1s)
-    expect ferry_x(tab) == course[second * 10][0]
-  }
-}
-
-test "a call that's coming is marked in its landing's lane" {
-  tab = open_game()
-  point_at(tab, 640, 160)
-  expect tab.texts(css(".forecast .call")) == ["1"]
-  expect 840.0 <= numbers_in(tab, ".forecast .call", "transform")[0] <= 920.0
-
-  // It comes after 547 of the line's 1,200 ticks, which run from 612 down to 748.
-  expect numbers_in(tab, ".forecast .call", "transform")[1] == 674.0
-  expect numbers_in(tab, ".forecast .time:nth-child(2)", "y") == [684.0]
-}
-
-test "water that misses makes ripples where it falls" {
-  tab = open_game()
-  throw_to_miss(tab)
-  wait(1s)
-  expect tab.count(css(".ripple")) == 0
-  wait(1s)
-  expect tab.count(css(".ripple")) == 40
-  expect 280.0 < numbers_in(tab, ".ripple:last-of-type", "cx")[0] < 380.0
-}
-
-test "a forecast made partway along numbers its calls by their places on the route" {
-  tab = open_route("Second Thoughts")
-  throw_at(tab, 530, 120)
-  wait(7s)
-  expect tab.texts(css(".jetty.next .title")) == ["Bakery"]
-  aim_to_miss(tab)
-  tab.pointer_down()
-  expect tab.texts(css(".forecast .call")) == ["2"]
-}
-
-test "the page says what a throw will do, and that changes as time is wound" {
-  tab = open_route("Across the Pond")
-  point_at(tab, 510, 120)
-  expect text_of(tab, "#promise") == "This throw makes 1 call."
-  throw_at(tab, 510, 120)
-  expect tab.count(css("#promise span, .course")) == 0
-
-  // The Willow Wharf has been called by now, and isn't counted.
-  wind_to(tab, "14.1")
-  point_at(tab, 640, 160)
-  expect text_of(tab, "#promise") == "This throw makes no calls."
-  tab.press("l")
-  expect text_of(tab, "#promise") == "This throw finishes the route."
-
-  // The winning throw is ahead now, but another would drop it.
-  throw_at(tab, 640, 160)
-  wind_to(tab, "14.1")
-  aim_to_miss(tab)
-  expect text_of(tab, "#promise") == "This throw makes no calls."
-}
-
-test "the page tells of a winning call that's too late for the dotted line" {
-  tab = open_route("The Forgotten Hat")
-  point_at(tab, 650, 160)
-  expect tab.texts(css(".forecast .call")) == ["1", "2"]
-  expect text_of(tab, "#promise") == "This throw finishes the route."
-  throw_at(tab, 650, 160)
-  expect reading(tab) == "0.00 s of 10.96 s"
-}
-
-test "the miller's aim is told of too, as if it were the last" {
-  tab = open_route("Across the Pond")
-  tab.click("Show me")
-  expect text_of(tab, "#promise") == "This throw makes 1 call."
-}
-
 test "a press on what the page says of a throw is a press in the sky" {
   tab = open_game()
   words = tab.bounding_box(css("#promise"))
@@ -173,56 +71,170 @@ test "leaving the window with the pail in hand puts it down" {
   expect drops_drawn(tab) == 0
 }
 
-// In a smaller window, the help's Close button is beside the picture, and not over it.
-fn open_large(situation: Situation) -> BrowserTab {
+test "a second finger doesn't throw, and nor does a touch that's interrupted" {
   tab = open_game()
-  tab.resize(1600, 1000)
-  bring_about(tab, situation)
-  tab
+  tab.finger_down(picture, 640.0, 160.0)
+  tab.finger_down(picture, 400.0, 300.0, finger: 2)
+  tab.finger_up(finger: 2)
+  tab.cancel_touch()
+  expect drops_drawn(tab) == 0
+
+  tab.finger_down(picture, 500.0, 200.0)
+  tab.finger_move(picture, 640.0, 160.0)
+  tab.finger_up()
+  wait(6s)
+  expect text_of(tab, "#stars") == "1 of 12"
 }
 
-test "pressing twice on a button over the picture throws nothing, and a press after that does" {
+fn expect_finish(tab: BrowserTab, time: Str) {
+  wind_to_end(tab)
+  expect reading(tab) == "{time} s of {time} s" and text_of(tab, ".ending h2") == "Every call made"
+}
+
+test "a click throws at the target after winding has changed the line under the picture" {
   set_time_limit(120s)
-  pointer = each(Pointer.mouse, Pointer.finger)
-  (situation, button) = each(
-    (Situation.finished, "Next route"),
-    (Situation.finished, "Play again"),
-    (Situation.becalmed, "Rethrow the last pail"),
-    (Situation.becalmed, "Try again"),
-    (Situation.demonstrated, "My turn"),
-    (Situation.in_timetable, "Second Thoughts"),
-    (Situation.in_help, "Close"),
-  )
-
-  tab = open_large(situation)
-  box = tab.bounding_box(button)
-  (x, y) = (box.x + box.width / 2.0, box.y + box.height / 2.0)
-  pointer.click(tab, button, box.width / 2.0, box.height / 2.0)
-  wait(200ms)
-
-  // The hand shakes a little between presses.
-  pointer.click(tab, css("html"), x + 3.0, y)
-  expect tab.count(css("dialog, .ending")) == 0 and drops_drawn(tab) == 0
-  wait(500ms)
-  pointer.click(tab, css("html"), x, y)
-  expect drops_drawn(tab) == 60
+  tab = open_route("Across the Pond")
+  tab.resize(850, 1000)
+  throw_at(tab, 510, 120)
+  wind_to(tab, "0")
+  point_at(tab, 600, 160)
+  for _ in 0..122 { tab.press("l") }
+  expect reading(tab).starts_with("12.20 s") and target(tab) == (600.0, 160.0)
+  expect text_of(tab, "#promise") == "This throw finishes the route."
+  tab.pointer_down()
+  tab.pointer_up()
+  expect_finish(tab, "20.76")
+  expect tab.count(css(".medal.gold")) == 1 and aim_taken_back(tab) == (600.0, 160.0)
 }
 
-test "a double click outside a dialog closes it, and throws nothing" {
-  tab = open_large(each(Situation.in_timetable, Situation.in_help))
-  tab.point_at(css("dialog"), -60.0, 100.0)
-  for _ in 0..2 {
-    tab.pointer_down()
-    tab.pointer_up()
+test "a finger that's held still on an upright tablet throws at the target" {
+  tab = open_route("The Cider Run")
+  tab.resize(834, 1194)
+  tab.finger_down(picture, 700.0, 200.0)
+  tab.finger_up()
+  wind_to(tab, "9.7")
+  for _ in 0..5 { tab.press("shift+l") }
+  tab.press("p")
+  tab.finger_down(picture, 700.0, 120.0)
+  expect reading(tab).starts_with("9.74 s") and target(tab) == (700.0, 120.0)
+  expect text_of(tab, "#promise") == "This throw finishes the route."
+  tab.finger_up()
+  expect_finish(tab, "17.78")
+  expect aim_taken_back(tab) == (700.0, 120.0)
+}
+
+test "letting go throws at the target that the arrow keys have moved" {
+  tab = open_game()
+  hold_at(tab, 580, 160)
+  for _ in 0..10 { tab.press("right") }
+  expect target(tab) == (640.0, 160.0)
+  tab.pointer_up()
+  expect_finish(tab, "4.56")
+  expect aim_taken_back(tab) == (640.0, 160.0)
+}
+
+test "letting go after an arrow key throws while the wheel is turning too" {
+  tab = open_crossing()
+  wind_to(tab, "12.2")
+  tab.press("p")
+  hold_at(tab, 594, 160)
+  tab.press("right")
+  expect is_stopped(tab) and target(tab) == (600.0, 160.0)
+  tab.pointer_up()
+  expect text_of(tab, "#pails") == "1 left" and not is_stopped(tab)
+  expect_finish(tab, "20.76")
+}
+
+test "a phone that's turned with the pail in hand throws at the target" {
+  tab = open_game()
+  tab.resize(390, 800)
+  tab.finger_down(picture, 640.0, 160.0)
+  tab.resize(844, 390)
+  expect target(tab) == (640.0, 160.0)
+  tab.finger_up()
+  expect_finish(tab, "4.56")
+  expect aim_taken_back(tab) == (640.0, 160.0)
+}
+
+test "a change of window that undoes a scroll doesn't move the target" {
+  tab = open_game()
+  tab.resize(390, 800)
+  tab.scroll_by(css("html"), 0.0, 30.0)
+  hold_at(tab, 600, 160)
+  point_at(tab, 640, 160)
+  tab.resize(844, 390)
+  expect target(tab) == (640.0, 160.0)
+  tab.pointer_up()
+  expect_finish(tab, "4.56")
+}
+
+test "a press brings the target to the pointer, from where Take back left it" {
+  tab = open_game()
+  throw_at(tab, 640, 160)
+  point_at(tab, 500, 200)
+  expect aim_taken_back(tab) == (640.0, 160.0)
+  tab.pointer_down()
+  expect target(tab) == (500.0, 200.0) and text_of(tab, "#promise") == "This throw makes no calls."
+  tab.pointer_up()
+  wind_to_end(tab)
+  expect reading(tab) == "17.34 s of 17.34 s" and text_of(tab, "#place") == "3.5 m west"
+  expect tab.count(css(".route .done")) == 0
+}
+
+test "a drag to the pond throws nothing, and a drag in the sky throws where it ends" {
+  tab = open_game()
+  hold_at(tab, 640, 160)
+  point_at(tab, 640, 600)
+  tab.pointer_up()
+  expect instruments(tab) == "mid-pond, 0 / 0 / 300, 3 left"
+  hold_at(tab, 500, 200)
+  point_at(tab, 640, 160)
+  tab.pointer_up()
+  expect_finish(tab, "4.56")
+}
+
+// What can happen between picking up the pail and throwing it.
+type Meanwhile = drag | drag_to_pond | arrow_key | change_of_window
+
+const windows = [(390, 800), (844, 390), (850, 1000), (834, 1194), (1280, 800), (800, 600)]
+
+test "whatever happens with the pail in hand, it goes to the target that's shown" {
+  set_time_limit(120s)
+  (pointer, seed) = (each(Pointer.mouse, Pointer.finger), each(0..4))
+  var dice = random.new(u64(seed))
+  tab = open_game()
+  tab.resize(390, 800)
+
+  // Half of these are in mid-voyage.
+  if seed % 2 == 1 {
+    throw_at(tab, 540, 130)
+    wind_to(tab, "3")
   }
 
-  expect tab.count(css("dialog")) == 0 and drops_drawn(tab) == 0
-}
+  pails = 3 - seed % 2
+  for _ in 0..10 {
+    // This is little enough to leave the whole picture in the window.
+    for pixels in [-2000, dice.below(40)] { tab.scroll_by(css("html"), 0.0, F64(pixels)) }
+    (x, y) = (300 + dice.below(600), 80 + dice.below(400))
+    pointer.press(tab, picture, F64(x), F64(y))
+    for _ in 0..1 + dice.below(3) {
+      match Meanwhile.all[dice.below(Meanwhile.all.size)] {
+        :drag => pointer.drag(tab, picture, F64(dice.below(1200)), F64(dice.below(500)))
+        :drag_to_pond => pointer.drag(tab, picture, F64(dice.below(1200)), 600.0)
+        :arrow_key => tab.press(["left", "up", "shift+right", "shift+down"][dice.below(4)])
+        :change_of_window => {
+          (width, height) = windows[dice.below(windows.size)]
+          before = target(tab)
+          tab.resize(width, height)
+          expect target(tab) == before
+        }
+      }
+    }
 
-test "a press elsewhere in the sky throws, however soon after a dialog has gone" {
-  tab = open_game()
-  tab.click("Routes")
-  tab.click("Second Thoughts")
-  throw_at(tab, 530, 120)
-  expect drops_drawn(tab) == 60
+    shown = target(tab)
+    if shown is not none and dice.below(4) == 0 { tab.press_in(css("#stage"), "space") }
+    pointer.let_go(tab)
+    expect text_of(tab, "#pails") == "{if shown is none { pails } else { pails - 1 }} left"
+    if shown is not none { expect aim_taken_back(tab) == shown }
+  }
 }

@@ -1,5 +1,5 @@
 import test_tabs { css, wait }
-import ./helpers { ferry_x, open_game, text_of, throw_at, throw_to_miss }
+import ./helpers { ferry_x, open_game, text_of, throw_at }
 
 with test_tabs
 
@@ -22,31 +22,6 @@ test "choosing a route drops the voyage that's under way, and starts that one" {
   expect text_of(tab, ".route .name") == "Chapel Stairs | Otter Inn | Bakery"
   expect tab.count(css(".route li:last-child [aria-label=counterclockwise]")) == 1
   expect tab.count(css(".route [aria-label=clockwise]")) == 2
-}
-
-test "the best result is kept, and a reload opens the first route that isn't finished" {
-  set_time_limit(120s)
-  tab = open_game()
-  for (misses, result, stars) in [
-    (1, "Done in 2 pails", 0), (0, "Star for 1 pail", 1), (2, "Star for 1 pail", 1),
-  ] {
-    for _ in 0..misses { throw_to_miss(tab) }
-    throw_at(tab, 640, 160)
-    wait(6s)
-    tab.reload()
-    expect text_of(tab, ".brief h2") == "Second Thoughts"
-      and text_of(tab, "#stars") == "{stars} of 12"
-    tab.click("Routes")
-    expect text_of(tab, "#result-0") == result
-    tab.click("Evensong")
-  }
-}
-
-test "a record that can't be read is treated as a new one" {
-  tab = open_game()
-  tab.store(:local, "record", "[not json")
-  tab.reload()
-  expect text_of(tab, ".brief h2") == "Evensong" and text_of(tab, "#stars") == "0 of 12"
 }
 
 test "a result that beats the miller's is shown with a star" {

@@ -31,3 +31,13 @@ test "each practice pail is drawn where it can be seen, and the miller swings fo
     wait(500ms)
   }
 }
+
+test "water that misses makes ripples where it falls" {
+  tab = open_game()
+  throw_to_miss(tab)
+  wait(1s)
+  expect tab.count(css(".ripple")) == 0
+  wait(1s)
+  expect tab.count(css(".ripple")) == 40
+  expect 280.0 < numbers_in(tab, ".ripple:last-of-type", "cx")[0] < 380.0
+}

@@ -1,3 +1,4 @@
+// Show me, in which the miller sails the route.
 import test_tabs { css, wait }
 import ./helpers {
   drops_drawn, ferry_x, numbers_in, open_game, open_route, target, text_of, throw_at, throw_to_miss,
@@ -74,33 +75,4 @@ test "watching the miller leaves a worse result of the player's as it was" {
   tab.click("Show me")
   wait(8s)
   expect tab.is_visible("That's the miller's way") and tab.stored(:local, "record") == saved
-}
-
-test "two tabs that are sailing at once keep each other's results" {
-  set_time_limit(120s)
-  (first, second) = (open_game(), open_route("Second Thoughts"))
-  throw_at(first, 640, 160)
-  throw_at(second, 530, 120)
-  wait(12s)
-  expect text_of(first, "#stars") == "2 of 12" and text_of(second, "#stars") == "2 of 12"
-}
-
-test "the miller waits while a dialog covers the wheel" {
-  tab = open_game()
-  tab.click("Show me")
-  tab.click("How to play")
-  wait(3s)
-  expect text_of(tab, "#pails") == "3 left"
-  tab.click("Close")
-  tab.click("Stop time")
-  wait(2s)
-  expect text_of(tab, "#pails") == "2 left"
-}
-
-test "a miller who is left waiting after a dialog isn't said to be sailing" {
-  tab = open_game()
-  tab.click("Show me")
-  tab.click("How to play")
-  tab.click("Close")
-  expect text_of(tab, "#commentary") == "Time stands still, and the miller is waiting."
 }

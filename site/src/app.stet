@@ -29,7 +29,7 @@ with Speaker = WebSpeaker {}
 // neither watching the miller nor practicing changes the record, and nothing else is saved but the
 // sound setting.
 claim before progress.note_finish(sailed) {
-  not sailed.is_watching and not sailed.is_practice and sailed.log.voyage.is_finished()
+  sailed.kind == :scored and sailed.log.voyage.is_finished()
 }
 
 claim never uses Storage.set except [progress.note_finish, sound.toggle]

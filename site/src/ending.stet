@@ -19,7 +19,7 @@ pub view Ending() {
 
 view Finished() {
   (pails, par) = (game.voyage.pails_thrown(), game.level.par())
-  is_starred = not moves.is_practicing and award_for(game.level, pails) == :starred
+  is_starred = game.kind == :scored and award_for(game.level, pails) == :starred
 
   <section class="ending" aria-label="Result">
     <Icon
@@ -29,7 +29,7 @@ view Finished() {
     />
     <h2>"Every call made"</h2>
     <p>
-      {if moves.is_practicing { words.practice_verdict(pails) } else { words.verdict(pails, par) }}
+      {if game.kind == :scored { words.verdict(pails, par) } else { words.practice_verdict(pails) }}
     </p>
     if not game.has_next_level { <p>"That was the last route, and the ferry can rest."</p> }
     <div class="buttons">

@@ -7,7 +7,8 @@ import ./rules/play { Play }
 pub var play = Play(progress.best.first_unfinished())
 
 pub live level_number = @play.level_number
-pub live is_watching = @play.is_watching
+pub live kind = @play.kind
+pub live is_watching = @kind == :demonstration
 pub live log = @play.log
 pub live level = levels[@level_number]
 pub live voyage = @play.log.voyage

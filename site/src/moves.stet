@@ -3,18 +3,22 @@ import ./aiming
 import ./clock
 import ./game
 import ./rules/play { Play }
+import ./rules/voyage { Kind }
 import ./sound
 
 const millers_pause = 1500ms
 
 // The Practice switch. It stays as it is while the miller sails, who never practices.
 pub var is_practicing = false
-tested claim game.play.is_practice == (@is_practicing and not game.is_watching)
+tested claim (game.kind == :practice) == (@is_practicing and not game.is_watching)
 
-pub fn start(number: Int, is_watching: Bool = false) {
-  game.start(
-    Play(number, is_watching: is_watching, is_practice: @is_practicing and not is_watching)
-  )
+// Starts this route for the player.
+pub fn start(number: Int) {
+  start_as(if @is_practicing { :practice } else { :scored }, number)
+}
+
+fn start_as(kind: Kind, number: Int) {
+  game.start(Play(number, kind: kind))
   clock.resume()
   aiming.mark_earlier(none)
 }
@@ -31,7 +35,7 @@ pub fn toggle_practice() {
   start_over()
 }
 
-pub fn watch_miller() { start(game.level_number, is_watching: true) }
+pub fn watch_miller() { start_as(:demonstration, game.level_number) }
 
 pub fn start_next() {
   if game.has_next_level { start(game.level_number + 1) }

@@ -10,12 +10,9 @@ pub live best = @saved.value
 // Saves the play's result, if it has one.
 pub fn note_result(play: Play) {
   // The player's finish is always noted, except in practice.
-  claim play.is_watching
-    or play.is_practice
-    or not play.log.voyage.is_finished()
-    or note_finish(play) called
+  claim play.kind != :scored or not play.log.voyage.is_finished() or note_finish(play) called
 
-  if play.log.voyage.is_finished() and play.counts() { note_finish(play) }
+  if play.kind == :scored and play.log.voyage.is_finished() { note_finish(play) }
 }
 
 fn note_finish(play: Play) { @saved.change(it => it.note_finish(play)) }

@@ -1,15 +1,15 @@
 // The routes to play, each with the miller's own way of sailing it.
 import ./ferry { Landing }
 import ./pail { Aim }
-import ./voyage { Voyage, practice_pails, usual_pails }
+import ./voyage { Kind, Voyage }
 import ./water { Leak }
 
 pub data Toss { tick: Int, aim: Aim }
 
 pub data Level { title: Text, story: Text, leak: Leak, route: List<Landing>, tosses: List<Toss> }
 
-pub fn Level.voyage(self, is_practice: Bool = false) -> Voyage {
-  Voyage(@route, @leak, pail_count: if is_practice { practice_pails } else { usual_pails })
+pub fn Level.voyage(self, kind: Kind = :scored) -> Voyage {
+  Voyage(@route, @leak, pail_count: kind.pail_count)
 }
 
 // How many pails the miller needs.

@@ -3,17 +3,11 @@ import ./leg { Leg, has_one_more_throw }
 import ./levels { Level, Toss, levels }
 import ./logbook { Logbook }
 import ./pail { Aim }
-import ./voyage { Voyage }
+import ./voyage { Kind, Voyage }
 
 pub type Play {
   pub readonly level_number: Int,
-
-  // Whether the miller is showing how it's done. The player can't throw then, and nothing is
-  // recorded.
-  pub readonly is_watching: Bool,
-
-  // Whether the player is practicing, with six pails. Nothing is recorded then either.
-  pub readonly is_practice: Bool,
+  pub readonly kind: Kind,
 
   // The logbook at the moment that's shown.
   pub readonly log: Logbook,
@@ -23,28 +17,22 @@ pub type Play {
 }
   claim 0 <= @level_number < levels.size and is_whole_log(@log, @outset())
   // A voyage has three pails, or six in practice, and no more throws, counting those ahead.
-  claim @log.voyage.pail_count == (if @is_practice { 6 } else { 3 })
-  claim @log.throws.size <= @legs.size <= (if @is_practice { 6 } else { 3 })
+  claim @log.voyage.pail_count == (if @kind == :practice { 6 } else { 3 })
+  claim @log.throws.size <= @legs.size <= (if @kind == :practice { 6 } else { 3 })
   // Each moment comes of the throw before it, and no throw is ever passed over.
   claim are_in_turn(@legs, @outset())
   claim follows(@log, @outset(), @legs, @log.throws.size)
   claim if @legs.get(@log.throws.size) is some(next) {
-    @log.voyage.tick < next.tick() or (@is_watching and @log.voyage.tick == next.tick())
+    @log.voyage.tick < next.tick() or (@kind == :demonstration and @log.voyage.tick == next.tick())
   }
-  // The miller's throws are always the route's own, and the miller never practices.
-  claim if @is_watching {
-    not @is_practice and are_legs_of(@legs, levels[@level_number].tosses)
-  }
+  // The miller's throws are always the route's own.
+  claim if @kind == :demonstration { are_legs_of(@legs, levels[@level_number].tosses) }
   // The miller's voyage never becomes the player's, practice never becomes a voyage that counts,
   // and a voyage never moves to another route.
-  claim every method {
-    @is_watching == old @is_watching
-      and @is_practice == old @is_practice
-      and @level_number == old @level_number
-  }
+  claim every method { @kind == old @kind and @level_number == old @level_number }
 
 // The voyage before anything is thrown.
-spec fn Play.outset(self) -> Voyage { levels[@level_number].voyage(is_practice: @is_practice) }
+spec fn Play.outset(self) -> Voyage { levels[@level_number].voyage(kind: @kind) }
 
 // Whether it's a voyage with this outset, with every one of its throws and calls written down.
 spec fn is_whole_log(log: Logbook, outset: Voyage) -> Bool {
@@ -67,16 +55,15 @@ spec fn are_legs_of(legs: [Leg], tosses: [Toss]) -> Bool {
   }
 }
 
-pub fn Play.new(level_number: Int, is_watching: Bool = false, is_practice: Bool = false) -> Play {
-  require 0 <= level_number < levels.size and not (is_watching and is_practice)
-  claim result.level_number == level_number and result.is_watching == is_watching
-  claim result.is_practice == is_practice
+pub fn Play.new(level_number: Int, kind: Kind = :scored) -> Play {
+  require 0 <= level_number < levels.size
+  claim result.level_number == level_number and result.kind == kind
   claim result.log.throws.is_empty() and result.log.voyage.tick == 0
-  claim is_watching or result.legs.is_empty()
+  claim kind == :demonstration or result.legs.is_empty()
 
-  log = Logbook(levels[level_number].voyage(is_practice: is_practice))
-  legs = if is_watching { millers_legs(levels[level_number]) } else { [] }
-  Play { level_number, is_watching, is_practice, log, legs }
+  log = Logbook(levels[level_number].voyage(kind: kind))
+  legs = if kind == :demonstration { millers_legs(levels[level_number]) } else { [] }
+  Play { level_number, kind, log, legs }
 }
 
 spec fn are_in_turn(legs: [Leg], outset: Voyage) -> Bool {
@@ -109,11 +96,11 @@ fn millers_legs(level: Level) -> List<Leg> {
 }
 
 pub fn Play.level(self) -> read Level { levels[@level_number] }
-pub fn Play.can_throw(self) -> Bool { @log.voyage.can_throw() and not @is_watching }
-pub fn Play.can_take_back(self) -> Bool { @log.voyage.pails_thrown() > 0 and not @is_watching }
+pub fn Play.can_throw(self) -> Bool { @log.voyage.can_throw() and @kind != :demonstration }
 
-// Whether finishing it earns a result.
-pub fn Play.counts(self) -> Bool { not @is_watching and not @is_practice }
+pub fn Play.can_take_back(self) -> Bool {
+  @log.voyage.pails_thrown() > 0 and @kind != :demonstration
+}
 
 // Every throw, whether it's been made or is still ahead.
 pub fn Play.tosses(self) -> List<Toss> {
@@ -140,7 +127,7 @@ fn due_aim(legs: [Leg], log: Logbook) -> Aim? {
 
 // Where the miller is about to throw, if it's time to.
 pub fn Play.millers_aim(self) -> Aim? {
-  if @is_watching { due_aim(@legs, @log) } else { none }
+  if @kind == :demonstration { due_aim(@legs, @log) } else { none }
 }
 
 // Whether this is the earlier play with one more pail thrown, and its moment kept.
@@ -152,7 +139,7 @@ pub spec fn Play.has_thrown(self, was: Play, aim: Aim) -> Bool {
 
 // Throws the player's pail, and drops the throws ahead. Returns false if the player may not.
 pub fn Play.throw(edit self, aim: Aim) -> Bool {
-  claim result == (old @log.voyage.can_throw() and not @is_watching)
+  claim result == (old @log.voyage.can_throw() and @kind != :demonstration)
   claim if result { @has_thrown(old self, aim) } else { identical(self, old self) }
   claim if result {
     @legs.size == @log.throws.size and @legs[..@legs.size - 1] == old @legs[..@log.throws.size]
@@ -170,7 +157,7 @@ pub fn Play.throw_for_miller(edit self) -> Bool {
   claim result == (old @millers_aim() is not none and old @log.voyage.can_throw())
   claim @legs == old @legs
   claim if result {
-    @is_watching and @has_thrown(old self, @level().tosses[old @log.throws.size].aim)
+    @kind == :demonstration and @has_thrown(old self, @level().tosses[old @log.throws.size].aim)
   } else {
     identical(self, old self)
   }
@@ -187,7 +174,7 @@ pub fn Play.advance(edit self) {
   claim if @log.throws.size == old @log.throws.size { (old @log.voyage).advanced() == @log.voyage }
 
   @log.advance()
-  if @is_watching { return }
+  if @kind == :demonstration { return }
   while due_aim(@legs, @log) is some(aim) {
     invariant is_whole_log(@log, @outset()) and @log.voyage.tick == old @log.voyage.tick + 1
     invariant old @log.throws.size <= @log.throws.size <= @legs.size
@@ -228,7 +215,7 @@ pub spec fn Play.has_gone_back(self, was: Play) -> Bool {
 
 // Goes back to the moment of the latest throw that's been made, and returns where that was aimed.
 pub fn Play.take_back(edit self) -> Aim? {
-  claim if not @is_watching and old @log.throws.size > 0 {
+  claim if @kind != :demonstration and old @log.throws.size > 0 {
     @has_gone_back(old self) and result is not none and result == old @log.throws.last()?.aim
   } else {
     identical(self, old self) and result is none
@@ -263,7 +250,9 @@ pub proof fn is_as_if_by_waiting(play: Play, tosses: [Toss]) {
   // The throws that are made are just those up to this moment, but for one that the miller is
   // aiming.
   claim every toss in tosses[..made] { toss.tick <= now }
-  claim every toss in tosses[made..] { toss.tick > now or (play.is_watching and toss.tick == now) }
+  claim every toss in tosses[made..] {
+    toss.tick > now or (play.kind == :demonstration and toss.tick == now)
+  }
 
   // Each leg begins at a moment of the one before, so this goes back through them to the start.
   follows_by_waiting(play.log, outset, play.legs, tosses, made)

@@ -50,7 +50,7 @@ test "the throw that finished a route can be taken back, and its call goes with 
 }
 
 test "only the miller throws while the player watches, and only the player otherwise" {
-  var shown = Play(3, is_watching: true), own = Play(3)
+  var shown = Play(3, kind: :demonstration), own = Play(3)
   expect not shown.throw(Aim { x: 640, y: 160 }) and not own.throw_for_miller()
   expect shown.throw_for_miller() and shown.take_back() is none
 
@@ -86,9 +86,9 @@ test "winding, waiting, throwing and taking back agree with sailing from the sta
   var rng = random.new(seed)
   number = rng.below(levels.size)
   level = levels[number]
-  (is_practice, pails) = each((false, 3), (true, 6))
+  (kind, pails) = each((Kind.scored, 3), (Kind.practice, 6))
   outset = Voyage(level.route, level.leak, pail_count: pails)
-  var play = Play(number, is_practice: is_practice), kept = List<Toss>(), now = 0, end = 0
+  var play = Play(number, kind: kind), kept = List<Toss>(), now = 0, end = 0
   for _ in 0..24 {
     match rng.below(8) {
       // In practice these come in pairs, or few voyages would get to the sixth.
@@ -144,7 +144,7 @@ test "two throws at one moment are both made again, and are taken back one at a 
 }
 
 test "a sixth throw that the pond can't fill is refused, and the one that's ahead is kept" {
-  var play = Play(3, is_practice: true)
+  var play = Play(3, kind: :practice)
   miss = Aim { x: 310, y: 450 }
   for _ in 0..5 { expect play.throw(miss) }
   while not play.can_throw() { play.advance() }
@@ -160,7 +160,7 @@ test "the miller's whole voyage is there from the outset, and winds like the pla
   set_time_limit(120s)
   number = each(0..12)
   level = levels[number]
-  var play = Play(number, is_watching: true)
+  var play = Play(number, kind: :demonstration)
   end = play.end().voyage.tick
   expect play.log.throws.is_empty() and play.end().voyage.is_finished()
   expect end == end_of(level.voyage(), level.tosses)

@@ -31,9 +31,7 @@ pub fn Record.new() -> Record {
 // player has made every call of its route, and wasn't practicing.
 pub spec fn Record.has_noted(self, was: Record, play: Play) -> Bool {
   (level, pails) = (levels[play.level_number], play.log.throws.size)
-  if play.is_watching or play.is_practice or play.log.calls.size < level.route.size {
-    return identical(self, was)
-  }
+  if play.kind != :scored or play.log.calls.size < level.route.size { return identical(self, was) }
 
   @fewest_pails.get(level.title) == min(pails, was.fewest_pails.get(level.title) else pails)
     and every other: Text {
@@ -48,7 +46,7 @@ pub fn Record.note_finish(edit self, play: Play) {
   // Whatever it's called, a voyage that had extra pails never changes a result.
   claim if play.log.voyage.pail_count > 3 { identical(self, old self) }
 
-  if not play.counts() or not play.log.voyage.is_finished() { return }
+  if play.kind != :scored or not play.log.voyage.is_finished() { return }
   @note(play.level().title, play.log.voyage.pails_thrown())
 }
 

@@ -1,3 +1,5 @@
+import ./voyage { Kind }
+
 const evensong = levels[0]
 
 // The miller needs three pails for this one.
@@ -34,19 +36,19 @@ test "the page opens at the first route that isn't finished, or at the start onc
 }
 
 test "a play is noted only once it's finished, and only if it's the player's" {
-  is_watching = each(false, true)
-  var play = Play(0, is_watching: is_watching), record = Record()
+  (kind, award) = each((Kind.scored, Award.starred), (Kind.demonstration, Award.unfinished))
+  var play = Play(0, kind: kind), record = Record()
   expect play.throw_for_miller() or play.throw(evensong.tosses[0].aim)
   record.note_finish(play)
   expect record.fewest_pails.is_empty()
 
   while not play.log.voyage.is_finished() { play.advance() }
   record.note_finish(play)
-  expect record.award(evensong) == if is_watching { Award.unfinished } else { Award.starred }
+  expect record.award(evensong) == award
 }
 
 test "practice neither earns a result nor betters one" {
-  var play = Play(0, is_practice: true), record = Record()
+  var play = Play(0, kind: :practice), record = Record()
   if each(false, true) { record.note(evensong.title, 3) }
   before = copy record
   expect play.throw(evensong.tosses[0].aim)

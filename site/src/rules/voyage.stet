@@ -6,8 +6,15 @@ import ./space { Point, meter, ticks_a_second }
 import ./water { Leak, Water, drop_count }
 import ./wheel { Wheel, pull_of }
 
-pub const usual_pails = 3
-pub const practice_pails = 6
+const usual_pails = 3
+
+// The player sails a scored voyage or a practice one, and the miller sails a demonstration. Only
+// a scored voyage earns a result.
+pub table Kind  | pail_count: Int {
+  scored        | usual_pails
+  practice      | 6
+  demonstration | usual_pails
+}
 
 // A voyage is stranded once the pails are gone and nothing will ever move again.
 pub type Stage = waiting | under_way | finished | stranded

@@ -1,15 +1,41 @@
-/* The picture is as large as it can be with the whole game still in the window. Its place depends on
-   the window alone, so the game is centered by its usual height, and a line that wraps grows down. */
+/* Every window gets just one of three layouts, and each has one block at the end of this file.
+
+     Layout    Window                                 Panels              Closing card
+     wide      over 52rem wide and over 32rem high    beside the picture  on the picture
+     sideways  at least 38rem wide, up to 32rem high  beside the picture  over the panels
+     upright   any other                              under the buttons   under the buttons if there's
+                                                                          room, or else on the picture
+
+   Other sheets only make their own parts more compact in a small window, and place nothing. */
+
 main {
-  --picture-width: max(30rem, (100dvh - 13rem) * 1200 / 760);
-  --picture-height: calc(min(var(--picture-width), 100vw - 21.25rem) * 760 / 1200);
-  --usual-height: max(40rem, var(--picture-height) + 9.7rem);
+  /* These set the sizes of the parts that they name. */
+  --margin: 0.6rem;
+  --row-gap: 0.6rem;
+  --side-width: 17.5rem;
+  --side-gap: 1.25rem;
+  --slider-gap: 0.5rem;
+  --slider-height: 2.25rem;
+  --commentary-height: 2.35rem;
+
+  /* This only records the height of the look's buttons, with a mouse, and a test checks it. If you
+     make them taller, change it to match, and the sum for the card in the upright layout too. */
+  --button-height: 2rem;
+  --header-height: var(--button-height);
+  --winder-height: calc(var(--slider-gap) + var(--slider-height));
+
+  /* All that's above and below the picture, while none of it wraps. */
+  --rows-height: calc(var(--header-height) + var(--row-gap) + var(--winder-height) + var(--commentary-height) + var(--button-height));
+
+  /* This is for a row that does wrap, and for a touch screen's taller buttons. */
+  --spare-height: 2.1rem;
+
+  /* The picture is 1200 by 760, and as large as it can be with the whole game still in the window. */
+  --picture-width: max(30rem, (100dvh - var(--rows-height) - var(--spare-height) - 2 * var(--margin)) * 1200 / 760);
 
   display: grid;
-  grid-template-columns: minmax(0, var(--picture-width)) 17.5rem;
   place-content: start center;
-  gap: 0.6rem 1.25rem;
-  padding: max(0.6rem, (100dvh - var(--usual-height)) / 2) 1.25rem 0.6rem;
+  gap: var(--row-gap) var(--side-gap);
   background: none;
   overflow-anchor: none;
 }
@@ -22,7 +48,7 @@ h1 em { color: var(--lantern); }
 /* This has room for two figures from the start, or the tenth star could wrap the title. */
 #stars { min-width: 12ch; margin-left: auto; display: flex; align-items: center; justify-content: end; gap: 0.35rem; padding: 0 0.5rem; color: var(--lantern); white-space: nowrap; }
 
-#commentary { min-height: 2.35rem; margin: 0; padding-top: 0.45rem; font: 1.1rem var(--font-heading); text-align: center; }
+#commentary { min-height: var(--commentary-height); margin: 0; padding-top: 0.45rem; font: 1.1rem var(--font-heading); text-align: center; }
 
 aside { display: flex; flex-direction: column; gap: 0.6rem; }
 aside section { padding: 0.8rem 0.9rem; border-radius: 14px; background: var(--panel); }
@@ -43,29 +69,33 @@ h2 { margin: 0.1rem 0 0.2rem; font: 600 1.25rem var(--font-heading); }
   header h1 { flex: 1; }
 }
 
-@media (max-width: 52rem) {
-  main { grid-template-columns: minmax(0, var(--picture-width)); padding: 0.5rem; }
-  h1 { font-size: 1.2rem; }
-  #commentary { min-height: 3.2rem; padding-top: 0.2rem; font-size: 1rem; }
-}
-
-/* The stage runs behind the slider and the buttons, so its card can come after them and move neither. */
-@media (max-width: 52rem) and (height > 32rem), (width < 38rem) {
-  .play { display: grid; grid-template: repeat(5, auto) / minmax(0, 1fr); }
-  .play > :global(*) { grid-column: 1; }
-  .play > :global(.stage) { grid-row: 1 / -1; display: grid; grid-template-rows: subgrid; }
-  .play > :global(.winder) { grid-row: 2; position: relative; }
-  #commentary { grid-row: 3; position: relative; }
-  .play > :global(.controls) { grid-row: 4; position: relative; }
-}
-
-/* On a phone that's on its side, the picture and the slider take the whole height, and the rest is beside them. */
-@media (max-height: 32rem) and (min-width: 38rem) {
+/* Wide. The picture's place depends on the window alone, so the game is centered by its usual
+   height, and a line that wraps grows down. */
+@media (width > 52rem) and (height > 32rem) {
   main {
-    --picture-width: calc((100dvh - 3.75rem) * 1200 / 760);
+    --side-margin: 1.25rem;
+    --room-across: calc(100vw - var(--side-width) - var(--side-gap) - 2 * var(--side-margin));
+    --picture-height: calc(min(var(--picture-width), var(--room-across)) * 760 / 1200);
+
+    /* Beside a small picture, it's the panels that decide the game's height. */
+    --least-height: 40rem;
+    --usual-height: max(var(--least-height), var(--picture-height) + var(--rows-height));
+
+    grid-template-columns: minmax(0, var(--picture-width)) var(--side-width);
+    padding: max(var(--margin), (100dvh - var(--usual-height)) / 2) var(--side-margin) var(--margin);
+  }
+
+  .play :global(.ending) { position: absolute; top: 4%; right: 2.5%; width: 16.5rem; background: #141a30e8; }
+}
+
+/* Sideways, as on a phone that's on its side. The picture and the slider take the whole height. */
+@media (width >= 38rem) and (height <= 32rem) {
+  main {
+    --margin: 0.5rem;
     --side-width: 19.5rem;
     --side-gap: 0.6rem;
     --header-height: 2.25rem;
+    --picture-width: calc((100dvh - var(--winder-height) - 2 * var(--margin)) * 1200 / 760);
 
     grid-template:
       "stage header" var(--header-height)
@@ -74,9 +104,9 @@ h2 { margin: 0.1rem 0 0.2rem; font: 600 1.25rem var(--font-heading); }
       "stage controls" 0.5rem
       "winder controls" auto
       / minmax(0, var(--picture-width)) var(--side-width);
-    gap: 0 var(--side-gap);
+    row-gap: 0;
     height: 100dvh;
-    padding: 0.5rem;
+    padding: var(--margin);
   }
 
   header { grid-area: header; }
@@ -89,4 +119,33 @@ h2 { margin: 0.1rem 0 0.2rem; font: 600 1.25rem var(--font-heading); }
   .play > :global(.controls) { grid-area: controls; }
   #commentary { grid-area: commentary; min-height: 3.1rem; font-size: 0.85rem; }
   aside { grid-area: aside; overflow-y: auto; border-radius: 14px; }
+  .play :global(.ending) { position: absolute; top: var(--header-height); left: calc(100% + var(--side-gap)); z-index: 1; width: var(--side-width); box-shadow: 0 0.5rem var(--night); }
+  .play :global(.medal) { display: none; }
+
+  @media (width <= 52rem) {
+    #commentary { padding-top: 0.2rem; }
+  }
+}
+
+/* Upright, in one column. The stage runs behind the slider and the buttons, so its card can come
+   after them and move neither. */
+@media (width <= 52rem) and (height > 32rem), (width < 38rem) {
+  main { grid-template-columns: minmax(0, var(--picture-width)); padding: 0.5rem; }
+  h1 { font-size: 1.2rem; }
+  .play { display: grid; grid-template: repeat(5, auto) / minmax(0, 1fr); }
+  .play > :global(*) { grid-column: 1; }
+  .play > :global(.stage) { grid-row: 1 / -1; display: grid; grid-template-rows: subgrid; }
+  .play > :global(.winder) { grid-row: 2; position: relative; }
+  #commentary { grid-row: 3; position: relative; min-height: 3.2rem; padding-top: 0.2rem; font-size: 1rem; }
+  .play > :global(.controls) { grid-row: 4; position: relative; }
+  .play :global(.ending) { grid-row: -2; margin-top: 0.5rem; }
+  .play :global(.medal) { display: none; }
+
+  /* Nothing scrolls to the card, so it goes on the picture if the window ends before its foot would.
+     A condition can't read a variable, so this adds up the rows by hand, each with the gap above it,
+     as they are on a touch screen that's 36rem wide:
+                        header    picture           slider   commentary  buttons  tallest card */
+  @media (height < calc(3.85rem + (60vw + 0.6rem) + 4.6rem + 3.2rem    + 3rem   + 11.25rem)) {
+    .play :global(.ending) { position: absolute; top: 0.3rem; right: 0.3rem; grid-row: auto; gap: 0.2rem; width: 18rem; margin: 0; padding: 0.5rem; }
+  }
 }

@@ -1,3 +1,4 @@
+/* app.css allows for these buttons' height. If you change that, see --button-height there. */
 .controls { display: flex; flex-wrap: wrap; justify-content: center; gap: 0.4rem; }
 button, label { border-color: transparent; background: var(--panel); }
 button:hover:enabled, label:hover { background: #2d3860; }

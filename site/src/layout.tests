@@ -50,6 +50,33 @@ test "the picture, the slider and the controls fit, and the card neither moves n
   tab.click("Play again")
 }
 
+// Which of app.css's layouts the page has.
+fn layout_of(tab: BrowserTab) -> Str {
+  (panels, buttons) = (tab.bounding_box(css("aside")), tab.bounding_box(css(".controls")))
+  if panels.y > buttons.y { return "upright" }
+  if buttons.x > picture_box(tab).x { "sideways" } else { "wide" }
+}
+
+test "each layout begins just where app.css says" {
+  tab = open_game()
+  for (width, height, layout) in [
+    (833, 513, "wide"), (832, 513, "upright"), (833, 512, "sideways"), (832, 512, "sideways"),
+    (608, 512, "sideways"), (607, 512, "upright"), (608, 513, "upright"),
+  ] {
+    tab.resize(width, height)
+    expect layout_of(tab) == layout
+  }
+}
+
+test "the heights that app.css adds up are the parts' own, so a wide window has the game centered" {
+  // The first window's height limits the picture, and the second's width does.
+  (width, height) = each((1600, 900), (1280, 1200))
+  tab = open_game()
+  tab.resize(width, height)
+  (header, buttons) = (tab.bounding_box(css("header")), tab.bounding_box(css(".controls")))
+  expect header.y.is_near(F64(height) - buttons.y - buttons.height, 0.5)
+}
+
 test "the page fits a small phone, even with the longest route or a dialog" {
   tab = open_game()
   tab.resize(340, 640)

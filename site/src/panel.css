@@ -43,6 +43,7 @@ dd { margin: 0; font-weight: 600; font-variant-numeric: tabular-nums; white-spac
 .drops li { margin: 0; color: var(--mist); font-size: 0.75rem; }
 .drops b { display: block; color: var(--tint); font-size: 0.95rem; font-variant-numeric: tabular-nums; }
 
+/* This is every layout but the wide one. app.css lists them. */
 @media (max-width: 52rem), (max-height: 32rem) {
   .route { display: flex; flex-wrap: wrap; gap: 0.3rem; }
   .route li { gap: 0.4rem; background: #ffffff0f; }

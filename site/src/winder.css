@@ -1,10 +1,11 @@
-.winder { --thumb: 1.1rem; display: flex; align-items: center; gap: 0.4rem; margin-top: 0.5rem; }
+/* The slider's height and its gap are in app.css, which fits the picture round them. */
+.winder { --thumb: 1.1rem; display: flex; align-items: center; gap: 0.4rem; margin-top: var(--slider-gap); }
 button { flex: none; border-color: transparent; background: var(--panel); touch-action: none; }
 button:hover:enabled { background: #2d3860; }
 #moment { min-width: 7.6rem; color: var(--mist); font-size: 0.85rem; font-variant-numeric: tabular-nums; text-align: end; white-space: nowrap; }
 
 .rail { position: relative; flex: 1; min-width: 0; }
-input { display: block; width: 100%; height: 2.25rem; margin: 0; padding: 0; background: none; appearance: none; touch-action: none; }
+input { display: block; width: 100%; height: var(--slider-height); margin: 0; padding: 0; background: none; appearance: none; touch-action: none; }
 input:enabled { cursor: pointer; }
 input::-webkit-slider-runnable-track { height: 4px; border-radius: 2px; background: #4a5688; }
 input::-moz-range-track { height: 4px; border-radius: 2px; background: #4a5688; }

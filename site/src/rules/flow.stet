@@ -48,21 +48,21 @@ spec fn Sweep.is_ponds_share(self, gain: Int, drops: [Drop]) -> Bool {
 spec fn Sweep.loses_none(self, drops: [Drop], flight: [Drop]) -> Bool {
   every drop in drops {
     if @misses(drop) and not reaches_pond(drop) {
-      any later in flight { later.follows(drop) }
+      any later in flight { later.is_tick_after(drop) }
     }
   }
 }
 
-// The whole rule for a tick. A bucket catches what comes to it, and leaks one drop at most. Each
-// drop in the air has flown there, or has just leaked from the hole that it's at.
-pub spec fn Sweep.leads(self, was: Water, now: Water) -> Bool {
+// Whether the water is one tick on from what it was. A bucket catches what comes to it, and leaks
+// one drop at most. Each drop in the air has flown there, or has just leaked from its hole.
+pub spec fn Sweep.is_tick_after(self, now: Water, was: Water) -> Bool {
   @is_ponds_share(now.pond - was.pond, was.flight)
     and @loses_none(was.flight, now.flight)
     and every bucket in 0..bucket_count {
       0 <= @filled(bucket, was, was.flight) - now.buckets[bucket].drops <= 1
     }
     and every drop in now.flight {
-      any earlier in was.flight { drop.follows(earlier) } or any bucket in 0..bucket_count {
+      any earlier in was.flight { drop.is_tick_after(earlier) } or any bucket in 0..bucket_count {
         @is_at_hole(drop, bucket) and now.buckets[bucket].drops < @filled(bucket, was, was.flight)
       }
     }
@@ -76,7 +76,7 @@ pub spec fn Sweep.has_flown(self, drops: [Drop], was: Water, now: Water) -> Bool
     and @loses_none(drops, now.flight)
     and every bucket in 0..bucket_count { now.buckets[bucket].drops == @filled(bucket, was, drops) }
     and every drop in now.flight {
-      any earlier in was.flight { drop.follows(earlier) }
+      any earlier in was.flight { drop.is_tick_after(earlier) }
     }
 }
 

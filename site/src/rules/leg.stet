@@ -16,11 +16,9 @@ pub type Leg {
   stills: List<Logbook>,
 }
   claim @before.voyage.can_throw() and not @stills.is_empty()
-  claim every number, still in @stills {
-    @before.thrown(@aim)?.after(number * ticks_between_stills) == still
-  }
-  claim @end.comes_of(@before.thrown(@aim)) and @end.voyage.has_ended()
-  claim goes_on_for(@before.thrown(@aim), @end.voyage.tick - @before.voyage.tick)
+  claim every number, still in @stills { @start()?.after(number * ticks_between_stills) == still }
+  claim @end.has_waited_since(@start()) and @end.voyage.has_ended()
+  claim goes_on_for(@start(), @end.voyage.tick - @before.voyage.tick)
 
 // Whether the voyage doesn't end any sooner than this.
 spec fn goes_on_for(start: Logbook?, ticks: Int) -> Bool {
@@ -38,7 +36,8 @@ pub fn Leg.new(take before: Logbook, aim: Aim) -> Leg {
   var stills: List<Logbook> = [log]
   spec start = before.thrown(aim)
   while not log.voyage.has_ended() {
-    invariant log.comes_of(start) and goes_on_for(start, log.voyage.tick - before.voyage.tick)
+    invariant log.has_waited_since(start)
+      and goes_on_for(start, log.voyage.tick - before.voyage.tick)
     invariant not stills.is_empty()
     invariant every number, still in stills { start?.after(number * ticks_between_stills) == still }
 
@@ -54,18 +53,18 @@ pub fn Leg.new(take before: Logbook, aim: Aim) -> Leg {
 // When the pail is thrown.
 pub fn Leg.tick(self) -> Int { @before.voyage.tick }
 
-// Whether the logbook comes of making this throw and then just waiting.
-pub spec fn Leg.leads_to(self, log: Logbook) -> Bool { log.comes_of(@before.thrown(@aim)) }
+// The logbook just after the throw.
+pub spec fn Leg.start(self) -> Logbook? { @before.thrown(@aim) }
 
 pub proof fn has_one_more_throw(leg: Leg, log: Logbook) {
-  require leg.leads_to(log)
+  require log.has_waited_since(leg.start())
   claim log.throws.size == leg.before.throws.size + 1 and log.throws.last()?.aim == leg.aim
   claim log.voyage.pails_left == leg.before.voyage.pails_left - 1 and log.voyage.tick >= leg.tick()
   claim log.voyage.route == leg.before.voyage.route and log.voyage.leak == leg.before.voyage.leak
   claim log.voyage.pail_count == leg.before.voyage.pail_count
   claim log.voyage.calls - log.calls.size == leg.before.voyage.calls - leg.before.calls.size
 
-  if leg.before.thrown(leg.aim) is some(start) {
+  if leg.start() is some(start) {
     waiting_throws_nothing(start, log.voyage.tick - start.voyage.tick)
   }
 }
@@ -73,19 +72,16 @@ pub proof fn has_one_more_throw(leg: Leg, log: Logbook) {
 // The logbook at this tick, with the pail thrown.
 pub fn Leg.at(self, tick: Int) -> Logbook {
   require tick >= @tick()
-  claim result.voyage.tick == tick and @leads_to(result)
+  claim result.voyage.tick == tick and result.has_waited_since(@start())
 
   number = min((tick - @tick()) / ticks_between_stills, @stills.size - 1)
   var log = copy @stills[number]
-  prove @before.thrown(@aim) is not none
-      and log.voyage.tick == @tick() + number * ticks_between_stills by {
-    if @before.thrown(@aim) is some(start) {
-      waiting_throws_nothing(start, number * ticks_between_stills)
-    }
+  prove @start() is not none and log.voyage.tick == @tick() + number * ticks_between_stills by {
+    if @start() is some(start) { waiting_throws_nothing(start, number * ticks_between_stills) }
   }
 
   while log.voyage.tick < tick {
-    invariant log.voyage.tick <= tick and @leads_to(log)
+    invariant log.voyage.tick <= tick and log.has_waited_since(@start())
 
     log.advance()
   }

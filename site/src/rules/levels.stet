@@ -4,6 +4,8 @@ import ./pail { Aim }
 import ./voyage { Kind, Voyage }
 import ./water { Leak }
 
+// When to throw and where to aim, which is all that it takes to make a throw or make it again. Once
+// it's made, the logbook has it as a Throw.
 pub data Toss { tick: Int, aim: Aim }
 
 pub data Level { title: Text, story: Text, leak: Leak, route: List<Landing>, tosses: List<Toss> }

@@ -13,6 +13,8 @@ const near_miss = 2 * meter
 
 // Where the ferry was at some time.
 pub data Fix { tick: Int, ferry: Int }
+
+// A throw that has been made. Unlike a Toss, it says where the ferry was, so the chart can mark it.
 pub data Throw { fix: Fix, aim: Aim }
 
 // The latest thing that has happened at the next landing. A gap is how far out of reach it was.
@@ -173,8 +175,8 @@ pub proof fn waiting_throws_nothing(log: Logbook, ticks: Int) {
   if ticks > 0 { waiting_throws_nothing(log, ticks - 1) }
 }
 
-// Whether this logbook comes of the earlier one by just waiting.
-pub spec fn Logbook.comes_of(self, earlier: Logbook?) -> Bool {
+// Whether this logbook is the earlier one after any number of ticks, with nothing thrown.
+pub spec fn Logbook.has_waited_since(self, earlier: Logbook?) -> Bool {
   from = earlier else return false
   @voyage.tick >= from.voyage.tick and from.after(@voyage.tick - from.voyage.tick) == self
 }

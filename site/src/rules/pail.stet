@@ -37,7 +37,7 @@ pub spec fn Drop.next_x(self) -> Int { @at.x + @velocity.x }
 pub spec fn Drop.next_y(self) -> Int { @at.y + @velocity.y + gravity }
 
 // Whether this is the earlier drop a tick later, with nothing but gravity acting on it.
-pub spec fn Drop.follows(self, earlier: Drop) -> Bool {
+pub spec fn Drop.is_tick_after(self, earlier: Drop) -> Bool {
   @at.x == earlier.next_x()
     and @at.y == earlier.next_y()
     and @velocity.x == earlier.velocity.x
@@ -46,7 +46,7 @@ pub spec fn Drop.follows(self, earlier: Drop) -> Bool {
 
 // The same drop, one tick later.
 pub fn Drop.flown(self) -> Drop {
-  claim result.follows(self)
+  claim result.is_tick_after(self)
 
   velocity = Point { x: @velocity.x, y: @velocity.y + gravity }
   Drop { at: @at.plus(velocity), velocity }

@@ -21,7 +21,7 @@ pub type Play {
   claim @log.throws.size <= @legs.size <= (if @kind == :practice { 6 } else { 3 })
   // Each moment comes of the throw before it, and no throw is ever passed over.
   claim are_in_turn(@legs, @outset())
-  claim follows(@log, @outset(), @legs, @log.throws.size)
+  claim @log.has_waited_since(after_throws(@outset(), @legs, @log.throws.size))
   claim if @legs.get(@log.throws.size) is some(next) {
     @log.voyage.tick < next.tick() or (@kind == :demonstration and @log.voyage.tick == next.tick())
   }
@@ -43,10 +43,9 @@ spec fn is_whole_log(log: Logbook, outset: Voyage) -> Bool {
     and log.throws.size == outset.pail_count - log.voyage.pails_left
 }
 
-// Whether the logbook comes of waiting after this many of the throws.
-spec fn follows(log: Logbook, outset: Voyage, legs: [Leg], thrown: Int) -> Bool {
-  if thrown == 0 { return log.comes_of(Logbook(outset)) }
-  legs.get(thrown - 1) is some(leg) and leg.leads_to(log)
+// The logbook just after this many of the throws.
+spec fn after_throws(outset: Voyage, legs: [Leg], thrown: Int) -> Logbook? {
+  if thrown == 0 { Logbook(outset) } else { (try legs.get(thrown - 1)).start() }
 }
 
 spec fn are_legs_of(legs: [Leg], tosses: [Toss]) -> Bool {
@@ -70,7 +69,7 @@ spec fn are_in_turn(legs: [Leg], outset: Voyage) -> Bool {
   every thrown, leg in legs {
     is_whole_log(leg.before, outset)
       and leg.before.throws.size == thrown
-      and follows(leg.before, outset, legs, thrown)
+      and leg.before.has_waited_since(after_throws(outset, legs, thrown))
   }
 }
 
@@ -178,7 +177,7 @@ pub fn Play.advance(edit self) {
   while due_aim(@legs, @log) is some(aim) {
     invariant is_whole_log(@log, @outset()) and @log.voyage.tick == old @log.voyage.tick + 1
     invariant old @log.throws.size <= @log.throws.size <= @legs.size
-    invariant follows(@log, @outset(), @legs, @log.throws.size)
+    invariant @log.has_waited_since(after_throws(@outset(), @legs, @log.throws.size))
     invariant if @legs.get(@log.throws.size) is some(next) { @log.voyage.tick <= next.tick() }
     invariant if @log.throws.size == old @log.throws.size {
       (old @log.voyage).advanced() == @log.voyage
@@ -255,9 +254,9 @@ pub proof fn is_as_if_by_waiting(play: Play, tosses: [Toss]) {
   }
 
   // Each leg begins at a moment of the one before, so this goes back through them to the start.
-  follows_by_waiting(play.log, outset, play.legs, tosses, made)
+  is_reached_by_waiting(play.log, outset, play.legs, tosses, made)
   if play.legs.last() is some(last) {
-    follows_by_waiting(last.end, outset, play.legs, tosses, tosses.size)
+    is_reached_by_waiting(last.end, outset, play.legs, tosses, tosses.size)
   }
 
   prove every number in 0..tosses.size {
@@ -271,7 +270,7 @@ pub proof fn is_as_if_by_waiting(play: Play, tosses: [Toss]) {
   }
 }
 
-proof fn follows_by_waiting(
+proof fn is_reached_by_waiting(
   log: Logbook,
   outset: Voyage,
   legs: [Leg],
@@ -279,11 +278,11 @@ proof fn follows_by_waiting(
   thrown: Int,
 ) {
   require outset.tick == 0 and are_in_turn(legs, outset) and are_legs_of(legs, tosses)
-  require 0 <= thrown <= legs.size and follows(log, outset, legs, thrown)
+  require 0 <= thrown <= legs.size and log.has_waited_since(after_throws(outset, legs, thrown))
   claim by_waiting(outset, tosses[..thrown], log.voyage.tick) == log
 
   if thrown > 0 {
-    follows_by_waiting(legs[thrown - 1].before, outset, legs, tosses, thrown - 1)
+    is_reached_by_waiting(legs[thrown - 1].before, outset, legs, tosses, thrown - 1)
   }
 }
 

@@ -144,8 +144,11 @@ pub fn Voyage.advance(edit self) {
   }
 
   claim @pails_left == old @pails_left and @tick == old @tick + 1
-  claim @wheel.follows(old @wheel, pull_of(old @water.loads(), old @wheel.mouths()))
-  claim Sweep { before: old @wheel.mouths(), after: @wheel.mouths() }.leads(old @water, @water)
+  claim @wheel.is_tick_after(old @wheel, pull_of(old @water.loads(), old @wheel.mouths()))
+  claim Sweep { before: old @wheel.mouths(), after: @wheel.mouths() }.is_tick_after(
+    @water,
+    old @water,
+  )
 
   (next, from) = (@next_landing(), @ferry())
   @wheel.advance(@water.loads())

@@ -67,7 +67,7 @@ pub fn Water.throw(edit self, aim: Aim) {
 // Runs for one tick, in which the buckets' mouths have moved from `before` to `after`.
 pub fn Water.advance(edit self, leak: Leak, before: [Point], after: [Point]) {
   require before.size == bucket_count and after.size == bucket_count
-  claim @pond >= old @pond and Sweep { before, after }.leads(old self, self)
+  claim @pond >= old @pond and Sweep { before, after }.is_tick_after(self, old self)
 
   @fly(before, after)
   spec flown = self

@@ -54,7 +54,7 @@ pub spec fn pull_of(loads: [Int], mouths: [Point]) -> Int {
 
 // Whether the wheel has turned for one tick as this pull allows. Unless the rope has run out, it
 // has moved by its speed, and has gathered speed only in the direction of the pull.
-pub spec fn Wheel.follows(self, was: Wheel, pull: Int) -> Bool {
+pub spec fn Wheel.is_tick_after(self, was: Wheel, pull: Int) -> Bool {
   (@turning - was.turning).abs() <= was.speed.abs() + pull.abs() / inertia
     and if @turning.abs() < most_turning {
       @turning == was.turning + @speed
@@ -66,7 +66,7 @@ pub spec fn Wheel.follows(self, was: Wheel, pull: Int) -> Bool {
 // Runs for one tick, with the given number of drops in each bucket.
 pub fn Wheel.advance(edit self, loads: [Int]) {
   require loads.size == bucket_count
-  claim @follows(old self, pull_of(loads, (old self).mouths()))
+  claim @is_tick_after(old self, pull_of(loads, (old self).mouths()))
 
   // With no water on it, the wheel can only slow down.
   claim if loads.all(load => load == 0) { @speed == 0 or @speed.abs() < old @speed.abs() }

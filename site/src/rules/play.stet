@@ -1,9 +1,11 @@
 // A route that's being sailed, by the player or by the miller, and the way to each of its moments.
+// The words that its claims use are defined in replay.stet.
 import ./leg { Leg, has_one_more_throw }
 import ./levels { Level, Toss, levels }
 import ./logbook { Logbook }
 import ./pail { Aim }
-import ./voyage { Kind, Voyage }
+import ./replay { are_in_turn, are_legs_of, has_gone_back, has_thrown, is_moment_of, outset_of }
+import ./voyage { Kind }
 
 pub type Play {
   pub readonly level_number: Int,
@@ -15,13 +17,13 @@ pub type Play {
   // There's one for each throw, in order. Those that the logbook hasn't got to are still ahead.
   pub readonly legs: List<Leg>,
 }
-  claim 0 <= @level_number < levels.size and is_whole_log(@log, @outset())
+  claim 0 <= @level_number < levels.size
   // A voyage has three pails, or six in practice, and no more throws, counting those ahead.
   claim @log.voyage.pail_count == (if @kind == :practice { 6 } else { 3 })
   claim @log.throws.size <= @legs.size <= (if @kind == :practice { 6 } else { 3 })
   // Each moment comes of the throw before it, and no throw is ever passed over.
-  claim are_in_turn(@legs, @outset())
-  claim @log.has_waited_since(after_throws(@outset(), @legs, @log.throws.size))
+  claim are_in_turn(@legs, outset_of(self))
+  claim is_moment_of(@log, outset_of(self), @legs)
   claim if @legs.get(@log.throws.size) is some(next) {
     @log.voyage.tick < next.tick() or (@kind == :demonstration and @log.voyage.tick == next.tick())
   }
@@ -30,29 +32,6 @@ pub type Play {
   // The miller's voyage never becomes the player's, practice never becomes a voyage that counts,
   // and a voyage never moves to another route.
   claim every method { @kind == old @kind and @level_number == old @level_number }
-
-// The voyage before anything is thrown.
-spec fn Play.outset(self) -> Voyage { levels[@level_number].voyage(kind: @kind) }
-
-// Whether it's a voyage with this outset, with every one of its throws and calls written down.
-spec fn is_whole_log(log: Logbook, outset: Voyage) -> Bool {
-  log.voyage.route == outset.route
-    and log.voyage.leak == outset.leak
-    and log.voyage.pail_count == outset.pail_count
-    and log.calls.size == log.voyage.calls
-    and log.throws.size == outset.pail_count - log.voyage.pails_left
-}
-
-// The logbook just after this many of the throws.
-spec fn after_throws(outset: Voyage, legs: [Leg], thrown: Int) -> Logbook? {
-  if thrown == 0 { Logbook(outset) } else { (try legs.get(thrown - 1)).start() }
-}
-
-spec fn are_legs_of(legs: [Leg], tosses: [Toss]) -> Bool {
-  legs.size == tosses.size and every number, leg in legs {
-    leg.tick() == tosses[number].tick and leg.aim == tosses[number].aim
-  }
-}
 
 pub fn Play.new(level_number: Int, kind: Kind = :scored) -> Play {
   require 0 <= level_number < levels.size
@@ -63,35 +42,6 @@ pub fn Play.new(level_number: Int, kind: Kind = :scored) -> Play {
   log = Logbook(levels[level_number].voyage(kind: kind))
   legs = if kind == :demonstration { millers_legs(levels[level_number]) } else { [] }
   Play { level_number, kind, log, legs }
-}
-
-spec fn are_in_turn(legs: [Leg], outset: Voyage) -> Bool {
-  every thrown, leg in legs {
-    is_whole_log(leg.before, outset)
-      and leg.before.throws.size == thrown
-      and leg.before.has_waited_since(after_throws(outset, legs, thrown))
-  }
-}
-
-fn millers_legs(level: Level) -> List<Leg> {
-  claim are_in_turn(result, level.voyage()) and are_legs_of(result, level.tosses)
-
-  var legs = List<Leg>()
-  for done, toss in level.tosses {
-    invariant are_in_turn(legs, level.voyage()) and are_legs_of(legs, level.tosses[..done])
-
-    before = if legs.last() is some(latest) {
-      latest.at(toss.tick)
-    } else {
-      Logbook(level.voyage())
-    }
-
-    proof if legs.last() is some(latest) { has_one_more_throw(latest, before) }
-    if before.voyage.tick != toss.tick { panic("the miller's first toss isn't at the start") }
-    legs.push(Leg(before, toss.aim))
-  }
-
-  legs
 }
 
 pub fn Play.level(self) -> read Level { levels[@level_number] }
@@ -129,17 +79,10 @@ pub fn Play.millers_aim(self) -> Aim? {
   if @kind == :demonstration { due_aim(@legs, @log) } else { none }
 }
 
-// Whether this is the earlier play with one more pail thrown, and its moment kept.
-pub spec fn Play.has_thrown(self, was: Play, aim: Aim) -> Bool {
-  @log.voyage == was.log.voyage.thrown(aim)
-    and @log.throws.last()?.aim == aim
-    and @legs.get(was.log.throws.size)?.before == was.log
-}
-
 // Throws the player's pail, and drops the throws ahead. Returns false if the player may not.
 pub fn Play.throw(edit self, aim: Aim) -> Bool {
   claim result == (old @log.voyage.can_throw() and @kind != :demonstration)
-  claim if result { @has_thrown(old self, aim) } else { identical(self, old self) }
+  claim if result { has_thrown(self, old self, aim) } else { identical(self, old self) }
   claim if result {
     @legs.size == @log.throws.size and @legs[..@legs.size - 1] == old @legs[..@log.throws.size]
   }
@@ -156,7 +99,8 @@ pub fn Play.throw_for_miller(edit self) -> Bool {
   claim result == (old @millers_aim() is not none and old @log.voyage.can_throw())
   claim @legs == old @legs
   claim if result {
-    @kind == :demonstration and @has_thrown(old self, @level().tosses[old @log.throws.size].aim)
+    @kind == :demonstration
+      and has_thrown(self, old self, @level().tosses[old @log.throws.size].aim)
   } else {
     identical(self, old self)
   }
@@ -175,9 +119,9 @@ pub fn Play.advance(edit self) {
   @log.advance()
   if @kind == :demonstration { return }
   while due_aim(@legs, @log) is some(aim) {
-    invariant is_whole_log(@log, @outset()) and @log.voyage.tick == old @log.voyage.tick + 1
+    invariant is_moment_of(@log, outset_of(self), @legs)
+    invariant @log.voyage.tick == old @log.voyage.tick + 1
     invariant old @log.throws.size <= @log.throws.size <= @legs.size
-    invariant @log.has_waited_since(after_throws(@outset(), @legs, @log.throws.size))
     invariant if @legs.get(@log.throws.size) is some(next) { @log.voyage.tick <= next.tick() }
     invariant if @log.throws.size == old @log.throws.size {
       (old @log.voyage).advanced() == @log.voyage
@@ -205,17 +149,10 @@ pub fn Play.wind_to(edit self, tick: Int) {
   proof has_one_more_throw(latest, @log)
 }
 
-// Whether this is the earlier play, back at the moment of its latest throw, without that throw or
-// any later one.
-pub spec fn Play.has_gone_back(self, was: Play) -> Bool {
-  latest = was.log.throws.size - 1
-  @log == was.legs[latest].before and @legs == was.legs[..latest]
-}
-
 // Goes back to the moment of the latest throw that's been made, and returns where that was aimed.
 pub fn Play.take_back(edit self) -> Aim? {
   claim if @kind != :demonstration and old @log.throws.size > 0 {
-    @has_gone_back(old self) and result is not none and result == old @log.throws.last()?.aim
+    has_gone_back(self, old self) and result is not none and result == old @log.throws.last()?.aim
   } else {
     identical(self, old self) and result is none
   }
@@ -229,66 +166,24 @@ pub fn Play.take_back(edit self) -> Aim? {
   aim
 }
 
-// The logbook of someone who makes these throws, each at its moment, and just waits for this tick.
-spec fn by_waiting(outset: Voyage, tosses: [Toss], tick: Int) -> Logbook? {
-  last = tosses.last() else return Logbook(outset).after(tick)
-  before = try by_waiting(outset, tosses[..tosses.size - 1], last.tick)
-  (try before.thrown(last.aim)).after(tick - last.tick)
-}
+// The miller's whole voyage, sailed ahead of time.
+fn millers_legs(level: Level) -> List<Leg> {
+  claim are_in_turn(result, level.voyage()) and are_legs_of(result, level.tosses)
 
-// However a moment was reached, it's the one that waiting brings. So is the slider's end.
-pub proof fn is_as_if_by_waiting(play: Play, tosses: [Toss]) {
-  require are_legs_of(play.legs, tosses)
+  var legs = List<Leg>()
+  for done, toss in level.tosses {
+    invariant are_in_turn(legs, level.voyage()) and are_legs_of(legs, level.tosses[..done])
 
-  spec (outset, made, now) = (play.outset(), play.log.throws.size, play.log.voyage.tick)
-  claim by_waiting(outset, tosses[..made], now) == play.log
-  claim if play.legs.last() is some(last) {
-    by_waiting(outset, tosses, last.end.voyage.tick) == last.end
-  }
-
-  // The throws that are made are just those up to this moment, but for one that the miller is
-  // aiming.
-  claim every toss in tosses[..made] { toss.tick <= now }
-  claim every toss in tosses[made..] {
-    toss.tick > now or (play.kind == :demonstration and toss.tick == now)
-  }
-
-  // Each leg begins at a moment of the one before, so this goes back through them to the start.
-  is_reached_by_waiting(play.log, outset, play.legs, tosses, made)
-  if play.legs.last() is some(last) {
-    is_reached_by_waiting(last.end, outset, play.legs, tosses, tosses.size)
-  }
-
-  prove every number in 0..tosses.size {
-    if number < made {
-      tosses[number].tick <= now
+    before = if legs.last() is some(latest) {
+      latest.at(toss.tick)
     } else {
-      tosses[number].tick >= tosses[made].tick
+      Logbook(level.voyage())
     }
-  } by {
-    if number < made { are_in_order(play.legs, outset, number, made - 1) }
+
+    proof if legs.last() is some(latest) { has_one_more_throw(latest, before) }
+    if before.voyage.tick != toss.tick { panic("the miller's first toss isn't at the start") }
+    legs.push(Leg(before, toss.aim))
   }
-}
 
-proof fn is_reached_by_waiting(
-  log: Logbook,
-  outset: Voyage,
-  legs: [Leg],
-  tosses: [Toss],
-  thrown: Int,
-) {
-  require outset.tick == 0 and are_in_turn(legs, outset) and are_legs_of(legs, tosses)
-  require 0 <= thrown <= legs.size and log.has_waited_since(after_throws(outset, legs, thrown))
-  claim by_waiting(outset, tosses[..thrown], log.voyage.tick) == log
-
-  if thrown > 0 {
-    is_reached_by_waiting(legs[thrown - 1].before, outset, legs, tosses, thrown - 1)
-  }
-}
-
-proof fn are_in_order(legs: [Leg], outset: Voyage, earlier: Int, later: Int) {
-  require are_in_turn(legs, outset) and 0 <= earlier <= later < legs.size
-  claim legs[earlier].tick() <= legs[later].tick()
-
-  if earlier < later { are_in_order(legs, outset, earlier, later - 1) }
+  legs
 }

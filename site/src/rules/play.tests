@@ -1,4 +1,5 @@
 import random
+import ./voyage { Voyage }
 
 type Step = throw(Aim) | wait(ticks: u8) | take_back
 type Steps = List<Step> where it.size <= 12

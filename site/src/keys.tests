@@ -128,13 +128,6 @@ test "a key changes something just when its button, or the picture, could be use
   }
 }
 
-test "Space throws while Shift is still down from a fine aim" {
-  tab = open_game()
-  tab.press("shift+left")
-  tab.press("shift+space")
-  expect text_of(tab, "#pails") == "2 left"
-}
-
 test "each key that throws does so whether or not Shift is held for the aim" {
   (held, key) = (each("", "shift+"), each("space", "enter"))
   tab = open_game()

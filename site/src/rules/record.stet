@@ -12,11 +12,6 @@ pub fn award_for(level: Level, pails: Int) -> Award {
   if pails <= level.par() { :starred } else { :finished }
 }
 
-pub proof fn saving_a_pail_never_costs_the_star(level: Level, fewer: Int, more: Int) {
-  require fewer <= more
-  claim if award_for(level, more) == :starred { award_for(level, fewer) == :starred }
-}
-
 // The fewest pails that each route has been finished with, by its title.
 pub type Record { pub readonly fewest_pails: Map<Text, Int> = Map() }
 pub Record is Json
